@@ -1,0 +1,103 @@
+// Hamiltonian dynamics: a particle that slides over the log density, a leapfrog step at a time.
+import math
+import ./bounds { Bounds, Mapped }
+
+// What made a trajectory diverge. Parameters are numbered from 0.
+pub type Cause =
+  // This parameter overflowed, or came so near a bound that it rounded to it.
+  | unrepresentable(Int)
+  | non_finite_density
+  | non_finite_gradient(Int)
+  | non_finite_energy
+  | energy_error(F64)  // The gap between the trajectory's highest and lowest energy.
+
+// A place that a chain can be.
+pub data Site {
+  position: List<F64>,
+  point: List<F64>,
+  log_density: F64,     // As the user's function gave it.
+  gradient: List<F64>,  // By the position, and with the Jacobian.
+}
+
+// The momentum is in units of each parameter's scale, so it's drawn from a standard normal.
+pub data Particle { site: Site, momentum: List<F64>, energy: F64, mapped: List<Mapped> }
+
+// Call `evaluate` before you use its energy, or any of its site but the position.
+pub fn Particle.new(take position: List<F64>, take momentum: List<F64>) -> Particle {
+  zeros = List.filled(position.size, 0.0)
+  blank = Mapped { value: 0, slope: 0, log_jacobian: 0, log_jacobian_slope: 0 }
+  mapped = List.filled(position.size, blank)
+  site = Site { position, point: zeros, log_density: 0, gradient: zeros }
+  Particle { site, momentum, energy: 0, mapped }
+}
+
+// Works out the rest of the particle from its position and momentum, or says what stopped that.
+pub fn Particle.evaluate<E>(
+  edit self,
+  bounds: [Bounds],
+  density: fn([F64], edit [F64]) -> F64 fails E,
+) -> Cause? fails E {
+  @update_site(bounds, density) else @update_energy()
+}
+
+// Takes one step, backward in time if it's negative. A particle that met a fault can't go on.
+pub fn Particle.leapfrog<E>(
+  edit self,
+  step: F64,
+  scales: [F64],
+  bounds: [Bounds],
+  density: fn([F64], edit [F64]) -> F64 fails E,
+) -> Cause? fails E {
+  add_scaled(edit @momentum, step / 2.0, scales, @site.gradient)
+  add_scaled(edit @site.position, step, scales, @momentum)
+  if @update_site(bounds, density) is some(cause) { return cause }
+  add_scaled(edit @momentum, step / 2.0, scales, @site.gradient)
+  @update_energy()
+}
+
+simd fn add_scaled(edit values: [F64], step: F64, scales: [F64], rates: [F64]) {
+  require scales.size == values.size, rates.size == values.size
+
+  for i in 0..values.size { values[i] += step * (scales[i] * rates[i]) }
+}
+
+fn Particle.update_site<E>(
+  edit self,
+  bounds: [Bounds],
+  density: fn([F64], edit [F64]) -> F64 fails E,
+) -> Cause? fails E {
+  for i, range in bounds {
+    @mapped[i] = range.map(@site.position[i])
+    @site.point[i] = @mapped[i].value
+  }
+
+  for i, range in bounds {
+    if not range.has(@site.point[i]) { return :unrepresentable(i) }
+  }
+
+  @site.gradient.fill(0)
+  @site.log_density = call_density(@site.point, edit @site.gradient, density)
+  if not @site.log_density.is_finite() { return :non_finite_density }
+
+  for i, mapped in @mapped {
+    @site.gradient[i] = @site.gradient[i] * mapped.slope + mapped.log_jacobian_slope
+    if not @site.gradient[i].is_finite() { return :non_finite_gradient(i) }
+  }
+
+  none
+}
+
+fn Particle.update_energy(edit self) -> Cause? {
+  log_jacobian = math.sum_of(@mapped, mapped => mapped.log_jacobian)
+  @energy = math.dot(@momentum, @momentum) / 2.0 - @site.log_density - log_jacobian
+  if @energy.is_finite() { none } else { :non_finite_energy }
+}
+
+// Every call of the user's function goes through here, so that claims can count and inspect them.
+fn call_density<E>(
+  point: [F64],
+  edit gradient: [F64],
+  density: fn([F64], edit [F64]) -> F64 fails E,
+) -> F64 fails E {
+  density(point, edit gradient)
+}
