@@ -1,0 +1,189 @@
+// One transition of the multinomial No-U-Turn sampler (Hoffman and Gelman 2014, Betancourt 2017).
+//
+// The trajectory doubles, forward or backward at random, and each new half is called a branch. The
+// target is preserved because every reason to stop is a fact about a node of the trajectory's
+// binary tree, wherever in it the chain began. A branch that has such a node is thrown away whole.
+import random { Rng }
+import ./bounds { Bounds }
+import ./dynamics { Cause, Particle, Site }
+import ./spans { Spans }
+
+// 2^62 is the largest power of two that fits in an Int.
+pub type Depth = Int where 1 <= it <= 62
+pub data Limits { max_depth: Depth, max_energy_error: F64 }
+
+// A parameter's position moves by about `step_size` times its scale in each step.
+pub data Tuning { step_size: F64, scales: List<F64> }
+
+// `point` is where the trajectory first met trouble. It may not be finite, or inside the bounds.
+pub data Divergence { cause: Cause, point: List<F64> }
+
+pub data Transition {
+  site: Site,
+  divergence: Divergence?,
+  hit_depth_limit: Bool,
+  gradient_calls: Int,
+  acceptance: F64,
+}
+
+// Moves on from a new particle, whose momentum was drawn from a standard normal.
+pub fn transition<E>(
+  take start: Particle,
+  bounds: [Bounds],
+  tuning: Tuning,
+  limits: Limits,
+  edit rng: Rng,
+  density: fn([F64], edit [F64]) -> F64 fails E,
+) -> Transition fails E {
+  // Evaluating the start again costs a call, but leaves a chain with no cache that could go stale.
+  var particle = take start
+  fault = particle.evaluate(bounds, density)
+  var path = Trajectory.new(particle, tuning.step_size, limits.max_energy_error)
+  path.count_call(fault)
+  if fault is some(cause) {
+    path.report(cause)
+    return path.finish(hit_depth_limit: false)
+  }
+
+  for depth in 0..limits.max_depth {
+    if rng.chance(0.5) { path.reverse() }
+    is_whole = path.grow_branch(1 << depth, bounds, tuning.scales, edit rng, density)
+    if not is_whole or not path.keep_branch(edit rng) { return path.finish(hit_depth_limit: false) }
+  }
+
+  path.finish(hit_depth_limit: true)
+}
+
+// The energies of some states. Each state weighs exp(low - energy), so the total can't overflow.
+type Energies { low: F64, high: F64, weight: F64 }
+
+fn Energies.of(energy: F64) -> Energies { Energies { low: energy, high: energy, weight: 1 } }
+
+fn Energies.join(self, other: Energies) -> Energies {
+  high = max(@high, other.high)
+  if @low <= other.low {
+    Energies { low: @low, high, weight: @weight + other.weight * (@low - other.low).exp() }
+  } else {
+    Energies { low: other.low, high, weight: other.weight + @weight * (other.low - @low).exp() }
+  }
+}
+
+// How many times as likely these states are as the others.
+fn Energies.odds(self, other: Energies) -> F64 { @weight / other.weight * (other.low - @low).exp() }
+
+// Some consecutive states, and one of them that was chosen at random.
+type Sample { energies: Energies, site: Site }
+
+type Trajectory {
+  tip: Particle,  // The end that's growing.
+  tail: Particle,
+  step: F64,  // This is negative while the trajectory grows backward in time.
+  spans: Spans,
+  kept: Sample,
+  branch: Sample,
+  start_energy: F64,
+  max_energy_error: F64,
+  steps: Int = 0,
+  gradient_calls: Int = 0,
+  acceptance_sum: F64 = 0,
+  divergence: Divergence? = none,
+}
+
+fn Trajectory.new(start: Particle, step: F64, max_energy_error: F64) -> Trajectory {
+  var spans = Spans.new()
+  spans.push(start.momentum)
+  kept = Sample { energies: Energies.of(start.energy), site: start.site }
+  Trajectory {
+    tip: start,
+    tail: start,
+    step,
+    spans,
+    kept,
+    branch: kept,
+    start_energy: start.energy,
+    max_energy_error,
+  }
+}
+
+fn Trajectory.reverse(edit self) {
+  swap(edit @tip, edit @tail)
+  @spans.reverse()
+  @step = -@step
+}
+
+// Takes `size` steps from the tip. Returns false as soon as the branch has to be thrown away.
+fn Trajectory.grow_branch<E>(
+  edit self,
+  size: Int,
+  bounds: [Bounds],
+  scales: [F64],
+  edit rng: Rng,
+  density: fn([F64], edit [F64]) -> F64 fails E,
+) -> Bool fails E {
+  for done in 0..size {
+    fault = @tip.leapfrog(@step, scales, bounds, density)
+    @steps += 1
+    @count_call(fault)
+    if fault is some(cause) {
+      @report(cause)
+      return false
+    }
+
+    @acceptance_sum += min(1.0, (@start_energy - @tip.energy).exp())
+    @add_tip_to_branch(is_first: done == 0, edit rng)
+
+    // An error between the branch and the older states is reported now, but can't rule the branch
+    // out. If it did, whether a state could be reached would depend on where the chain began.
+    branch = @branch.energies
+    error = max(branch.high, @kept.energies.high) - min(branch.low, @kept.energies.low)
+    if error > @max_energy_error {
+      @report(:energy_error(error))
+      if branch.high - branch.low > @max_energy_error { return false }
+    }
+
+    @spans.push(@tip.momentum)
+    for _ in 0..u64(done + 1).trailing_zeros() {
+      if @spans.merge() { return false }
+    }
+  }
+
+  true
+}
+
+// Leaves each of the branch's states chosen in proportion to its weight.
+fn Trajectory.add_tip_to_branch(edit self, is_first: Bool, edit rng: Rng) {
+  tip = Energies.of(@tip.energy)
+  @branch.energies = if is_first { tip } else { @branch.energies.join(tip) }
+  if is_first or rng.float() < tip.odds(@branch.energies) { @branch.site = @tip.site }
+}
+
+// Adds a whole branch to the trajectory, and returns whether that may double again.
+fn Trajectory.keep_branch(edit self, edit rng: Rng) -> Bool {
+  // Favoring the new half moves the chain further, and still preserves the target.
+  if rng.float() < @branch.energies.odds(@kept.energies) {
+    swap(edit @kept.site, edit @branch.site)
+  }
+
+  @kept.energies = @kept.energies.join(@branch.energies)
+  has_turned = @spans.merge()
+  not has_turned and @divergence is none
+}
+
+// An unrepresentable point is the only one that the density isn't asked about.
+fn Trajectory.count_call(edit self, fault: Cause?) {
+  if fault is not some(:unrepresentable(_)) { @gradient_calls += 1 }
+}
+
+fn Trajectory.report(edit self, cause: Cause) {
+  if @divergence is none { @divergence = Divergence { cause, point: @tip.site.point } }
+}
+
+fn Trajectory.finish(take self, hit_depth_limit: Bool) -> Transition {
+  Transition {
+    site: @kept.site,
+    divergence: @divergence,
+    hit_depth_limit,
+    gradient_calls: @gradient_calls,
+    acceptance: if @steps == 0 { 0 } else { @acceptance_sum / F64(@steps) },
+  }
+}
