@@ -11,6 +11,18 @@ pub type Cause =
   | non_finite_energy
   | energy_error(F64)  // The gap between the trajectory's highest and lowest energy.
 
+Cause is Shown {
+  fn text(self) -> Text {
+    match self {
+      :unrepresentable(index) => "parameter {index} overflowed or rounded to its bound"
+      :non_finite_density => "the log density wasn't finite"
+      :non_finite_gradient(index) => "the gradient for parameter {index} wasn't finite"
+      :non_finite_energy => "the energy overflowed"
+      :energy_error(error) => "the energy changed by {error}"
+    }
+  }
+}
+
 // A place that a chain can be.
 pub data Site {
   position: List<F64>,

@@ -1,0 +1,80 @@
+import math
+
+fn bowl(point: [F64], edit gradient: [F64]) -> F64 {
+  for i, x in point { gradient[i] = -x }
+  -math.dot(point, point) / 2.0
+}
+
+test "a start that's on, outside or without room between its bounds is refused" {
+  bad = each(
+    Parameter { start: 0, low: 0 },
+    Parameter { start: 2, high: 1 },
+    Parameter { start: 1, low: 1, high: 1 },
+    Parameter { start: 1, low: 2, high: 0 },
+    Parameter { start: 1, low: F64.nan() },
+    Parameter { start: F64.nan() },
+    Parameter { start: F64.infinity() },
+  )
+
+  expect Chain.new(
+    [Parameter { start: 0 }, bad],
+    bowl,
+    random.new(1),
+  ) fails BadStart.outside_bounds(1)
+}
+
+test "a chain needs a parameter, and a finite density at its start" {
+  expect Chain.new([], bowl, random.new(1)) fails BadStart.no_parameters
+  problem = BadStart.diverges(:non_finite_density)
+  expect Chain.new([Parameter { start: 1e200 }], bowl, random.new(1)) fails problem
+  expect "{problem}" == "at the starting point, the log density wasn't finite"
+}
+
+data Canceled {}
+
+test "a density that fails partway through a draw leaves the chain as it was" {
+  var chain = Chain.new([Parameter { start: 1 }], bowl, random.new(1)), calls = 0
+  var unbroken = copy chain
+  expect chain.next((point, edit gradient) => {
+    calls += 1
+    if calls == 2 { fail Canceled {} }
+    bowl(point, edit gradient)
+  }) fails Canceled {}
+
+  for _ in 0..5 { expect chain.next(bowl) == unbroken.next(bowl) }
+}
+
+// Says what a density returns on one of its calls.
+data Answer { log_density: F64, gradient: F64 }
+type Answers = List<Answer> where 1 <= it.size <= 8
+
+test "whatever the density returns, a draw keeps to its limits and tells of trouble" (
+  parameter: Parameter,
+  step_size: Positive,
+  answers: Answers,
+  seed: u8,
+) {
+  settings = Settings { max_depth: 3, step_size }
+  flat = Chain.new([parameter], (_, edit _gradient) => 0.0, random.new(seed), settings) catch _ {
+    return
+  }
+
+  var chain = flat, asked = List<F64>()
+  for _ in 0..50 {
+    first = asked.size
+    draw = chain.next((point, edit gradient) => {
+      answer = answers[asked.size % answers.size]
+      asked.push(point[0])
+      gradient[0] = answer.gradient
+      answer.log_density
+    })
+
+    given = List.filled_by(asked.size - first, i => answers[(first + i) % answers.size])
+    expect draw.gradient_calls == given.size and given.size <= 8
+    expect asked[first..].has(draw.point[0])
+    expect draw.divergence is not none
+      or given.all(answer => answer.log_density.is_finite() and answer.gradient.is_finite())
+  }
+
+  expect asked.all(value => parameter.low < value < parameter.high)
+}
