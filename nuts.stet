@@ -9,12 +9,14 @@ import random { Rng }
 import ./src/bounds { Bounds }
 import ./src/dynamics { Particle }
 import ./src/trajectory { Limits }
+import ./src/warm_up { Tuner }
 
 pub type Cause = dynamics.Cause
 pub type Divergence = trajectory.Divergence
 pub type Depth = trajectory.Depth
 pub type Tuning = trajectory.Tuning
 pub type Positive = F64 where 0.0 < it <= F64.max_value()
+pub type Acceptance = F64 where 0.0 < it < 1.0
 
 pub data Parameter {
   start: F64,
@@ -27,10 +29,15 @@ pub data Parameter {
 }
 
 pub data Settings {
+  // With 0, the chain keeps the step size and the scales that it was given.
+  warm_up_draws: Size = 1000,
+  // A higher target gives smaller steps, which are slower but diverge less.
+  target_acceptance: Acceptance = 0.8,
   // A draw calls the density at most 2^max_depth times.
   max_depth: Depth = 10,
   // A trajectory diverges if its highest and lowest energies are further apart than this.
   max_energy_error: Positive = 1000,
+  // Warm-up starts from this.
   step_size: Positive = 1,
 }
 
@@ -48,7 +55,8 @@ BadStart is Shown {
 }
 
 pub data Draw {
-  index: Size,  // How many draws the chain had made before this one.
+  index: Size,       // How many draws the chain had made before this one.
+  is_warm_up: Bool,  // If so, it doesn't follow the target, and is no use for estimates.
   point: List<F64>,
   log_density: F64,
   // A draw whose trajectory diverged is still one of the chain's, so keep it with the others.
@@ -58,6 +66,16 @@ pub data Draw {
   acceptance: F64,  // The mean Metropolis acceptance probability of the trajectory's steps.
 }
 
+// Some of one chain's draws, in order. Those from warm-up are kept for the divergences they report.
+pub data Run { warm_up: List<Draw> = [], draws: List<Draw> = [] }
+
+pub fn Run.add(edit self, take draw: Draw) {
+  if draw.is_warm_up { @warm_up.push(draw) } else { @draws.push(draw) }
+}
+
+// One parameter's value in each draw after warm-up.
+pub fn Run.values(self, parameter: Size) -> List<F64> { @draws.map(draw => draw.point[parameter]) }
+
 pub type Chain {
   pub readonly settings: Settings,
   pub readonly tuning: Tuning,
@@ -65,6 +83,7 @@ pub type Chain {
   bounds: List<Bounds>,
   position: List<F64>,
   rng: Rng,
+  tuner: Tuner,
 }
 
 // The chain keeps `rng`, so give each chain its own, as `random.stream(seed, index)` does. This
@@ -88,10 +107,25 @@ pub fn Chain.new<E>(
 
   scales: List<F64> = parameters.map(parameter => parameter.scale)
   tuning = Tuning { step_size: settings.step_size, scales }
-  Chain { settings, tuning, draws_made: 0, bounds, position, rng }
+  tuner = Tuner.new(settings.warm_up_draws, settings.target_acceptance, tuning)
+  Chain { settings, tuning, draws_made: 0, bounds, position, rng, tuner }
 }
 
-// Makes one draw. If the density fails, so does this, and the chain is left as it was.
+pub fn Chain.is_warming_up(self) -> Bool { @draws_made < @settings.warm_up_draws }
+
+// Finishes any warm-up that's left, and then makes `count` draws. If the density fails, so does
+// this, and the chain is left as it was.
+pub fn Chain.sample<E>(edit self, density: fn([F64], edit [F64]) -> F64 fails E, count: Size) -> Run
+    fails E {
+  var chain = self, run = Run {}
+  while chain.is_warming_up() { run.add(chain.next(density)) }
+  for _ in 0..count { run.add(chain.next(density)) }
+  self = chain
+  run
+}
+
+// Makes one draw, which may be part of warm-up. If the density fails, so does this, and the chain
+// is left as it was.
 pub fn Chain.next<E>(edit self, density: fn([F64], edit [F64]) -> F64 fails E) -> Draw fails E {
   var rng = @rng, momentum = List.filled(@position.size, 0.0)
   for edit part in momentum { part = rng.normal() }
@@ -100,11 +134,14 @@ pub fn Chain.next<E>(edit self, density: fn([F64], edit [F64]) -> F64 fails E) -
   moved = trajectory.transition(start, @bounds, @tuning, limits, edit rng, density)
 
   index = @draws_made
+  is_warm_up = @is_warming_up()
+  if is_warm_up { @tuner.learn(index, moved, edit @tuning) }
   @rng = rng
   @position = moved.site.position
   @draws_made += 1
   Draw {
     index,
+    is_warm_up,
     point: moved.site.point,
     log_density: moved.site.log_density,
     divergence: moved.divergence,

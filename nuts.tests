@@ -78,3 +78,36 @@ test "whatever the density returns, a draw keeps to its limits and tells of trou
 
   expect asked.all(value => parameter.low < value < parameter.high)
 }
+
+test "sampling finishes the warm-up first, and the tuning is frozen from then on" {
+  warm_up_draws = each(0, 1, 2, 40, 200)
+  var chain = Chain.new([Parameter { start: 1 }], bowl, random.new(1), Settings { warm_up_draws })
+  first = chain.sample(bowl, 0)
+  expect first.warm_up.size == warm_up_draws and first.draws.is_empty()
+  tuning = chain.tuning
+  expect (tuning == Tuning { step_size: 1, scales: [1] }) == (warm_up_draws == 0)
+
+  second = chain.sample(bowl, 100)
+  expect second.warm_up.is_empty() and chain.tuning == tuning
+  expect second.draws.map(draw => draw.index) == List.filled_by(100, i => warm_up_draws + i)
+}
+
+test "a density that fails partway through a run loses no draws" {
+  var chain = Chain.new([Parameter { start: 1 }], bowl, random.new(1)), calls = 0
+  var unbroken = copy chain
+  expect chain.sample((point, edit gradient) => {
+    calls += 1
+    if calls == 500 { fail Canceled {} }
+    bowl(point, edit gradient)
+  }, 10) fails Canceled {}
+
+  expect chain.sample(bowl, 10) == unbroken.sample(bowl, 10)
+}
+
+test "warm-up finds a step size that's near the target acceptance" {
+  target_acceptance = each(0.65, 0.8, 0.95)
+  settings = Settings { target_acceptance, step_size: each(1e-6, 1.0, 1e6) }
+  var chain = Chain.new(List.filled(20, Parameter { start: 1 }), bowl, random.new(2), settings)
+  acceptance = chain.sample(bowl, 1000).draws.sum(draw => draw.acceptance) / 1000.0
+  expect (acceptance - target_acceptance).abs() < 0.1
+}

@@ -41,10 +41,10 @@ const chains = 4000
 test "transitions preserve the target, whatever the step size and limits" {
   target = each(Target.all)
   settings = each(
-    Settings { step_size: 0.3 },
-    Settings { step_size: 1.5 },
-    Settings { step_size: 0.4, max_depth: 2 },
-    Settings { step_size: 0.8, max_energy_error: 0.2 },
+    Settings { warm_up_draws: 0, step_size: 0.3 },
+    Settings { warm_up_draws: 0, step_size: 1.5 },
+    Settings { warm_up_draws: 0, step_size: 0.4, max_depth: 2 },
+    Settings { warm_up_draws: 0, step_size: 0.8, max_energy_error: 0.2 },
   )
 
   var rng = random.new(7), ends = List<F64>(), moved = 0

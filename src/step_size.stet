@@ -1,0 +1,32 @@
+// Searches for the step size that gives a target acceptance, by Hoffman and Gelman's dual
+// averaging.
+
+// These are the paper's t0, gamma and kappa.
+const delay = 10.0
+const shrinkage = 0.05
+const forgetting = 0.75
+
+pub data StepSearch {
+  log_center: F64,  // The search is drawn toward this.
+  log_average: F64,
+  mean_shortfall: F64 = 0,
+  count: Size = 0,
+}
+
+// It leans toward larger steps than the guess, since those are cheaper to try.
+pub fn StepSearch.new(guess: F64) -> StepSearch {
+  StepSearch { log_center: guess.ln() + 10.0.ln(), log_average: guess.ln() }
+}
+
+// Takes how far a draw's acceptance was below the target, and returns the next step size to try.
+pub fn StepSearch.learn(edit self, shortfall: F64) -> F64 {
+  @count += 1
+  count = F64(@count)
+  @mean_shortfall += (shortfall - @mean_shortfall) / (count + delay)
+  log_step = @log_center - count.sqrt() / shrinkage * @mean_shortfall
+  @log_average += (log_step - @log_average) * count.pow(-forgetting)
+  log_step.exp()
+}
+
+// The step size to settle on, which is steadier than the last one that was tried.
+pub fn StepSearch.best(self) -> F64 { @log_average.exp() }
