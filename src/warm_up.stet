@@ -1,11 +1,17 @@
 // Tunes a chain from its own draws. All of its state is data, so it can stop at any draw.
+//
+// The step size is tuned throughout. After an opening in which the chain finds the bulk of the
+// target, the scales are estimated afresh in each of a series of windows that double in length. A
+// closing stretch then fits the step size to the final scales.
+import ./dynamics { Site }
 import ./step_size { StepSearch }
 import ./trajectory { Transition, Tuning }
 
-pub data Tuner { length: Size, target_acceptance: F64, search: StepSearch }
+pub data Tuner { length: Size, target_acceptance: F64, search: StepSearch, spreads: List<Spread> }
 
 pub fn Tuner.new(length: Size, target_acceptance: F64, tuning: Tuning) -> Tuner {
-  Tuner { length, target_acceptance, search: StepSearch.new(tuning.step_size) }
+  spreads = List.filled(tuning.scales.size, Spread {})
+  Tuner { length, target_acceptance, search: StepSearch.new(tuning.step_size), spreads }
 }
 
 // Adjusts the tuning after the warm-up draw that has this index.
@@ -14,10 +20,82 @@ pub fn Tuner.learn(edit self, index: Size, moved: Transition, edit tuning: Tunin
 
   trial = @search.learn(@target_acceptance - moved.acceptance)
   propose(edit tuning.step_size, if index + 1 == @length { @search.best() } else { trial })
+
+  window = window_around(index, @length) else return
+  count = F64(index + 1 - window.start)
+  @observe(moved.site, tuning.scales, count)
+  if index + 1 == window.end { @rescale(edit tuning, count) }
+}
+
+fn Tuner.observe(edit self, site: Site, scales: [F64], count: F64) {
+  for i, scale in scales {
+    @spreads[i].add(site.position[i] / scale, site.gradient[i] * scale, count)
+  }
+}
+
+fn Tuner.rescale(edit self, edit tuning: Tuning, count: F64) {
+  var least_growth = F64.infinity()
+  for i, spread in @spreads {
+    before = tuning.scales[i]
+    propose(edit tuning.scales[i], before * spread.scale(count))
+    least_growth = min(least_growth, tuning.scales[i] / before)
+  }
+
+  // The parameter that was narrowest for its scale limited the step, so it keeps the same stride.
+  propose(edit tuning.step_size, @search.best() / least_growth)
+  @search = StepSearch.near(tuning.step_size)
+  @spreads.fill(Spread {})
 }
 
 // An estimate can overflow or vanish, as when the chain is stuck. The old value is then the best
 // that there is, and the draws themselves report the trouble.
 fn propose(edit value: F64, estimate: F64) {
   if 0.0 < estimate < F64.infinity() { value = estimate }
+}
+
+const first_window = 25
+
+// The draws from `start` up to but not including `end`.
+data Window { start: Int, end: Int }
+
+// The window that a draw is in, in a warm-up of this length.
+fn window_around(index: Size, length: Size) -> Window? {
+  opening = min(75, length * 15 / 100)
+  closing = max(min(50, length / 3), length / 10)
+  last_end = length - closing
+  if not (opening <= index < last_end) or last_end - opening < first_window { return none }
+
+  var start = opening, size = first_window
+
+  // A window takes all that's left if the next one wouldn't fit.
+  while start + 3 * size <= last_end {
+    if index < start + size { return Window { start, end: start + size } }
+    start += size
+    size *= 2
+  }
+
+  Window { start, end: last_end }
+}
+
+// Running sums for one parameter over one window, in units of its current scale.
+pub data Spread { mean: F64 = 0, squared_deviations: F64 = 0, squared_gradients: F64 = 0 }
+
+// `count` includes this draw. Welford's update keeps a small variance accurate beside a large mean.
+fn Spread.add(edit self, position: F64, gradient: F64, count: F64) {
+  deviation = position - @mean
+  @mean += deviation / count
+  @squared_deviations += deviation * (position - @mean)
+  @squared_gradients += gradient * gradient
+}
+
+// For a normal target, the positions' standard deviation and the inverse of the gradients' are the
+// same. Their geometric mean is good long before the chain has crossed a wide parameter, and needs
+// no prior guess that would depend on the user's units.
+fn Spread.scale(self, count: F64) -> F64 {
+  is_flat = @squared_gradients == 0.0
+  if is_flat {
+    (@squared_deviations / count).sqrt()
+  } else {
+    (@squared_deviations.sqrt() / @squared_gradients.sqrt()).sqrt()
+  }
 }

@@ -1,0 +1,29 @@
+fn windows(length: Size) -> List<(Int, Int)> {
+  var found = List<(Int, Int)>()
+  for index in 0..length {
+    if window_around(index, length) is some(window) {
+      expect window.start <= index < window.end
+      found.push_unique((window.start, window.end))
+    }
+  }
+
+  found
+}
+
+test windows {
+  0    => []
+  45   => []
+  50   => [(7, 34)]
+  200  => [(30, 55), (55, 150)]
+  1000 => [(75, 100), (100, 150), (150, 250), (250, 450), (450, 900)]
+}
+
+test "windows are never short, don't overlap, and leave draws to fit the step size" {
+  for length in 0..700 {
+    found = windows(length)
+    for i, (start, end) in found {
+      expect end - start >= 25 and length - end >= 15
+      expect i == 0 or start == found[i - 1].1
+    }
+  }
+}

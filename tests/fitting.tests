@@ -1,0 +1,99 @@
+// Whole runs, warm-up included, on targets whose answers are known.
+import nuts { Chain, Parameter, Run, Settings }
+import random
+
+// A normal distribution in which each parameter has this correlation with the one before.
+data Normal { means: List<F64>, deviations: List<F64>, correlation: F64 = 0 }
+
+fn Normal.density(self, point: [F64], edit gradient: [F64]) -> F64 {
+  var total = 0.0, previous = 0.0
+  for i, x in point {
+    score = (x - @means[i]) / @deviations[i]
+    variance = if i == 0 { 1.0 } else { 1.0 - @correlation * @correlation }
+    surprise = score - @correlation * previous
+    total -= surprise * surprise / variance / 2.0
+    gradient[i] -= surprise / variance / @deviations[i]
+    if i > 0 {
+      gradient[i - 1] += @correlation * surprise / variance / @deviations[i - 1]
+    }
+
+    previous = score
+  }
+
+  total
+}
+
+fn fit(parameters: [Parameter], density: fn([F64], edit [F64]) -> F64) -> (Chain, Run) {
+  var chain = Chain.new(parameters, density, random.new(each(1, 2, 3)))
+  run = chain.sample(density, 8000)
+  (chain, run)
+}
+
+fn expect_moments(values: [F64], mean: F64, deviation: F64) {
+  scores = values.map(value => (value - mean) / deviation)
+  expect (scores.sum() / F64(values.size)).abs() < 0.12
+  expect ((scores.sum(score => score * score) / F64(values.size)).sqrt() - 1.0).abs() < 0.08
+}
+
+fn fit_from_zero(target: Normal) -> (Chain, Run) {
+  start = List.filled(target.means.size, Parameter { start: 0 })
+  (chain, run) = fit(start, (point, edit gradient) => target.density(point, edit gradient))
+  expect run.draws.all(draw => draw.divergence is none and not draw.hit_depth_limit)
+  for i, mean in target.means { expect_moments(run.values(i), mean, target.deviations[i]) }
+  (chain, run)
+}
+
+test "warm-up learns each parameter's scale, whatever its units" {
+  target = each(
+    Normal { means: [0, 5, 1e6], deviations: [1e-6, 1, 1e6] },
+    Normal { means: [0, 0], deviations: [1e-30, 1e-28] },
+    Normal { means: [1e9], deviations: [1e15] },
+  )
+
+  (chain, run) = fit_from_zero(target)
+  for i, scale in chain.tuning.scales { expect 0.9 < scale / target.deviations[i] < 1.1 }
+  expect run.draws.sum(draw => draw.gradient_calls) < 6 * run.draws.size
+}
+
+test "correlated parameters keep their correlation" {
+  (_, run) = fit_from_zero(Normal { means: [0, 0], deviations: [1, 1], correlation: 0.9 })
+  gaps = run.draws.map(draw => draw.point[0] - draw.point[1])
+  expect_moments(gaps, 0, 0.2.sqrt())
+}
+
+test "parameters with each kind of bound get their own distributions" {
+  parameters = [
+    Parameter { start: 1, low: 0 },              // Gamma(4, 2)
+    Parameter { start: -1, high: 0 },            // The negative of Gamma(9, 1)
+    Parameter { start: 0.5, low: 0, high: 1 },   // Beta(2, 6)
+    Parameter { start: 11, low: 10, high: 22 },  // Uniform
+  ]
+
+  (_, run) = fit(parameters, (x, edit gradient) => {
+    gradient[0] = 3.0 / x[0] - 2.0
+    gradient[1] = 8.0 / x[1] + 1.0
+    gradient[2] = 1.0 / x[2] - 5.0 / (1.0 - x[2])
+    3.0 * x[0].ln() - 2.0 * x[0] + 8.0 * (-x[1]).ln() + x[1] + x[2].ln() + 5.0 * (1.0 - x[2]).ln()
+  })
+
+  expect_moments(run.values(0), 2, 1)
+  expect_moments(run.values(1), -9, 3)
+  expect_moments(run.values(2), 0.25, (1.0 / 48.0).sqrt())
+  expect_moments(run.values(3), 16, 12.0.sqrt())
+}
+
+test "a chain that can't move, or never stops moving, keeps a usable tuning" {
+  is_stuck = each(true, false)
+  settings = Settings { warm_up_draws: 5000, max_depth: 3 }
+  var chain =
+    Chain.new([Parameter { start: 0 }], (_, edit _gradient) => 0.0, random.new(1), settings)
+  run = chain.sample(
+    (point, edit _gradient) => if is_stuck and point[0] != 0.0 { F64.nan() } else { 0.0 },
+    100,
+  )
+  for number in [chain.tuning.step_size, chain.tuning.scales[0]] {
+    expect 0.0 < number < F64.infinity()
+  }
+
+  expect run.draws.all(draw => draw.divergence is not none or draw.hit_depth_limit)
+}
