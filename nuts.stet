@@ -129,9 +129,8 @@ pub fn Chain.sample<E>(edit self, density: fn([F64], edit [F64]) -> F64 fails E,
 pub fn Chain.next<E>(edit self, density: fn([F64], edit [F64]) -> F64 fails E) -> Draw fails E {
   var rng = @rng, momentum = List.filled(@position.size, 0.0)
   for edit part in momentum { part = rng.normal() }
-  limits = Limits { max_depth: @settings.max_depth, max_energy_error: @settings.max_energy_error }
   start = Particle.new(@position, momentum)
-  moved = trajectory.transition(start, @bounds, @tuning, limits, edit rng, density)
+  moved = trajectory.transition(start, @bounds, @tuning, @limits(), edit rng, density)
 
   index = @draws_made
   is_warm_up = @is_warming_up()
@@ -148,5 +147,13 @@ pub fn Chain.next<E>(edit self, density: fn([F64], edit [F64]) -> F64 fails E) -
     hit_depth_limit: moved.hit_depth_limit,
     gradient_calls: moved.gradient_calls,
     acceptance: moved.acceptance,
+  }
+}
+
+fn Chain.limits(self) -> Limits {
+  Limits {
+    max_depth: @settings.max_depth,
+    max_energy_error: @settings.max_energy_error,
+    follows_falls: @is_warming_up(),
   }
 }

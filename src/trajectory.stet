@@ -10,7 +10,14 @@ import ./spans { Spans }
 
 // 2^62 is the largest power of two that fits in an Int.
 pub type Depth = Int where 1 <= it <= 62
-pub data Limits { max_depth: Depth, max_energy_error: F64 }
+
+pub data Limits {
+  max_depth: Depth,
+  max_energy_error: F64,
+  // Whether to go on after the energy falls by more than that, which is reported either way. Going
+  // on doesn't preserve the target, but a chain that starts far out needs it to come in.
+  follows_falls: Bool = false,
+}
 
 // A parameter's position moves by about `step_size` times its scale in each step.
 pub data Tuning { step_size: F64, scales: List<F64> }
@@ -38,7 +45,7 @@ pub fn transition<E>(
   // Evaluating the start again costs a call, but leaves a chain with no cache that could go stale.
   var particle = take start
   fault = particle.evaluate(bounds, density)
-  var path = Trajectory.new(particle, tuning.step_size, limits.max_energy_error)
+  var path = Trajectory.new(particle, tuning.step_size, limits)
   path.count_call(fault)
   if fault is some(cause) {
     path.report(cause)
@@ -82,14 +89,14 @@ type Trajectory {
   kept: Sample,
   branch: Sample,
   start_energy: F64,
-  max_energy_error: F64,
+  limits: Limits,
   steps: Int = 0,
   gradient_calls: Int = 0,
   acceptance_sum: F64 = 0,
   divergence: Divergence? = none,
 }
 
-fn Trajectory.new(start: Particle, step: F64, max_energy_error: F64) -> Trajectory {
+fn Trajectory.new(start: Particle, step: F64, limits: Limits) -> Trajectory {
   var spans = Spans.new()
   spans.push(start.momentum)
   kept = Sample { energies: Energies.of(start.energy), site: start.site }
@@ -101,7 +108,7 @@ fn Trajectory.new(start: Particle, step: F64, max_energy_error: F64) -> Trajecto
     kept,
     branch: kept,
     start_energy: start.energy,
-    max_energy_error,
+    limits,
   }
 }
 
@@ -131,14 +138,10 @@ fn Trajectory.grow_branch<E>(
 
     @acceptance_sum += min(1.0, (@start_energy - @tip.energy).exp())
     @add_tip_to_branch(is_first: done == 0, edit rng)
-
-    // An error between the branch and the older states is reported now, but can't rule the branch
-    // out. If it did, whether a state could be reached would depend on where the chain began.
-    branch = @branch.energies
-    error = max(branch.high, @kept.energies.high) - min(branch.low, @kept.energies.low)
-    if error > @max_energy_error {
+    error = @energy_error()
+    if error > @limits.max_energy_error {
       @report(:energy_error(error))
-      if branch.high - branch.low > @max_energy_error { return false }
+      if @is_branch_ruined() { return false }
     }
 
     @spans.push(@tip.momentum)
@@ -148,6 +151,17 @@ fn Trajectory.grow_branch<E>(
   }
 
   true
+}
+
+fn Trajectory.energy_error(self) -> F64 {
+  max(@branch.energies.high, @kept.energies.high) - min(@branch.energies.low, @kept.energies.low)
+}
+
+// Only an error within the branch can rule it out. If one between it and the older states could,
+// whether a state can be reached would depend on where the chain began.
+fn Trajectory.is_branch_ruined(self) -> Bool {
+  base = if @limits.follows_falls { @start_energy } else { @branch.energies.low }
+  @branch.energies.high - base > @limits.max_energy_error
 }
 
 // Leaves each of the branch's states chosen in proportion to its weight.
@@ -166,7 +180,7 @@ fn Trajectory.keep_branch(edit self, edit rng: Rng) -> Bool {
 
   @kept.energies = @kept.energies.join(@branch.energies)
   has_turned = @spans.merge()
-  not has_turned and @divergence is none
+  not has_turned and (@divergence is none or @limits.follows_falls)
 }
 
 // An unrepresentable point is the only one that the density isn't asked about.

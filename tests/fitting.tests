@@ -55,6 +55,17 @@ test "warm-up learns each parameter's scale, whatever its units" {
   expect run.draws.sum(draw => draw.gradient_calls) < 6 * run.draws.size
 }
 
+test "a chain comes in from a start that's a million standard deviations out" {
+  (_, run) = fit_from_zero(
+    each(
+      Normal { means: [1e6, 1e6], deviations: [1, 1], correlation: 0.99 },
+      Normal { means: [1e3, -1e6, 1e8], deviations: [1e-3, 1, 1e3] },
+    )
+  )
+
+  expect run.warm_up.any(draw => draw.divergence is not none)
+}
+
 test "correlated parameters keep their correlation" {
   (_, run) = fit_from_zero(Normal { means: [0, 0], deviations: [1, 1], correlation: 0.9 })
   gaps = run.draws.map(draw => draw.point[0] - draw.point[1])
