@@ -5,8 +5,10 @@
 // parameters' own units, since the package adds the Jacobian for any bounds.
 pub module
 
+import bytes { Bytes }
+import json { Json }
 import random { Rng }
-import ./src/bounds { Bounds }
+import ./src/bounds { Bounds, is_inside }
 import ./src/dynamics { Particle }
 import ./src/trajectory { Limits }
 import ./src/warm_up { Tuner }
@@ -73,9 +75,20 @@ pub fn Run.add(edit self, take draw: Draw) {
   if draw.is_warm_up { @warm_up.push(draw) } else { @draws.push(draw) }
 }
 
+// Adds the draws that the same chain made next.
+pub fn Run.append(edit self, take later: Run) {
+  @warm_up.append(later.warm_up)
+  @draws.append(later.draws)
+}
+
 // One parameter's value in each draw after warm-up.
 pub fn Run.values(self, parameter: Size) -> List<F64> { @draws.map(draw => draw.point[parameter]) }
 
+pub Draw is Bytes, Json { is_saved = true }
+pub Run is Bytes, Json { is_saved = true }
+
+// Everything that a chain's next draw depends on, apart from the density. To stop one, encode it as
+// bytes or JSON. To resume it, decode that and carry on with the same density.
 pub type Chain {
   pub readonly settings: Settings,
   pub readonly tuning: Tuning,
@@ -85,6 +98,12 @@ pub type Chain {
   rng: Rng,
   tuner: Tuner,
 }
+  claim @tuning.scales.size == @bounds.size, "must have a scale for each parameter"
+  claim @tuner.spreads.size == @bounds.size, "must have warm-up sums for each parameter"
+  claim @tuning.is_usable(), "must have a positive step size and scales"
+  claim is_inside(@position, @bounds), "must be inside its bounds"
+
+pub Chain is Bytes, Json { is_saved = true }
 
 // The chain keeps `rng`, so give each chain its own, as `random.stream(seed, index)` does. This
 // calls the density once, to check the starting point.
@@ -107,8 +126,7 @@ pub fn Chain.new<E>(
 
   scales: List<F64> = parameters.map(parameter => parameter.scale)
   tuning = Tuning { step_size: settings.step_size, scales }
-  tuner = Tuner.new(settings.warm_up_draws, settings.target_acceptance, tuning)
-  Chain { settings, tuning, draws_made: 0, bounds, position, rng, tuner }
+  Chain { settings, tuning, draws_made: 0, bounds, position, rng, tuner: Tuner.new(tuning) }
 }
 
 pub fn Chain.is_warming_up(self) -> Bool { @draws_made < @settings.warm_up_draws }
@@ -134,7 +152,10 @@ pub fn Chain.next<E>(edit self, density: fn([F64], edit [F64]) -> F64 fails E) -
 
   index = @draws_made
   is_warm_up = @is_warming_up()
-  if is_warm_up { @tuner.learn(index, moved, edit @tuning) }
+  if is_warm_up {
+    @tuner.learn(index, @settings.warm_up_draws, @settings.target_acceptance, moved, edit @tuning)
+  }
+
   @rng = rng
   @position = moved.site.position
   @draws_made += 1

@@ -20,6 +20,12 @@ pub fn Bounds.has(self, value: F64) -> Bool {
   @low < value < @high
 }
 
+// Whether a position maps to a point that's inside all of its bounds.
+pub fn is_inside(position: [F64], ranges: [Bounds]) -> Bool {
+  position.size == ranges.size
+    and every i, range in ranges { range.has(range.map(position[i]).value) }
+}
+
 // Far from 0, the value overflows or rounds to a bound, so test it with `has` before you use it.
 pub inline fn Bounds.map(self, position: F64) -> Mapped {
   match (@low.is_finite(), @high.is_finite()) {

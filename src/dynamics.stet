@@ -1,4 +1,6 @@
 // Hamiltonian dynamics: a particle that slides over the log density, a leapfrog step at a time.
+import bytes { Bytes }
+import json { Json }
 import math
 import ./bounds { Bounds, Mapped }
 
@@ -10,6 +12,8 @@ pub type Cause =
   | non_finite_gradient(Int)
   | non_finite_energy
   | energy_error(F64)  // The gap between the trajectory's highest and lowest energy.
+
+pub Cause is Bytes, Json
 
 Cause is Shown {
   fn text(self) -> Text {

@@ -22,6 +22,10 @@ pub data Limits {
 // A parameter's position moves by about `step_size` times its scale in each step.
 pub data Tuning { step_size: F64, scales: List<F64> }
 
+pub fn Tuning.is_usable(self) -> Bool {
+  0.0 < @step_size < F64.infinity() and @scales.all(scale => 0.0 < scale < F64.infinity())
+}
+
 // `point` is where the trajectory first met trouble. It may not be finite, or inside the bounds.
 pub data Divergence { cause: Cause, point: List<F64> }
 

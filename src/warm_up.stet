@@ -7,21 +7,28 @@ import ./dynamics { Site }
 import ./step_size { StepSearch }
 import ./trajectory { Transition, Tuning }
 
-pub data Tuner { length: Size, target_acceptance: F64, search: StepSearch, spreads: List<Spread> }
+pub data Tuner { search: StepSearch, spreads: List<Spread> }
 
-pub fn Tuner.new(length: Size, target_acceptance: F64, tuning: Tuning) -> Tuner {
+pub fn Tuner.new(tuning: Tuning) -> Tuner {
   spreads = List.filled(tuning.scales.size, Spread {})
-  Tuner { length, target_acceptance, search: StepSearch.new(tuning.step_size), spreads }
+  Tuner { search: StepSearch.new(tuning.step_size), spreads }
 }
 
-// Adjusts the tuning after the warm-up draw that has this index.
-pub fn Tuner.learn(edit self, index: Size, moved: Transition, edit tuning: Tuning) {
-  require index < @length
+// Adjusts the tuning after the draw that has this index, in a warm-up of `length` draws.
+pub fn Tuner.learn(
+  edit self,
+  index: Size,
+  length: Size,
+  target_acceptance: F64,
+  moved: Transition,
+  edit tuning: Tuning,
+) {
+  require index < length
 
-  trial = @search.learn(@target_acceptance - moved.acceptance)
-  propose(edit tuning.step_size, if index + 1 == @length { @search.best() } else { trial })
+  trial = @search.learn(target_acceptance - moved.acceptance)
+  propose(edit tuning.step_size, if index + 1 == length { @search.best() } else { trial })
 
-  window = window_around(index, @length) else return
+  window = window_around(index, length) else return
   count = F64(index + 1 - window.start)
   @observe(moved.site, tuning.scales, count)
   if index + 1 == window.end { @rescale(edit tuning, count) }

@@ -1,0 +1,81 @@
+import bytes
+import json
+import nuts { Chain, Parameter, Run, Settings }
+import random
+
+// It has a wall, so that some trajectories diverge.
+fn target(x: [F64], edit gradient: [F64]) -> F64 {
+  gradient[0] = -x[0] / 9.0
+  gradient[1] = -2.0
+  gradient[2] = 1.0 / x[2]
+  if x[0] > 4.0 { F64.nan() } else { -x[0] * x[0] / 18.0 - 2.0 * x[1] + x[2].ln() }
+}
+
+fn started(seed: u8) -> Chain {
+  parameters = [
+    Parameter { start: 0 },
+    Parameter { start: 1, low: 0 },
+    Parameter { start: 0.5, low: 0, high: 1 },
+  ]
+
+  Chain.new(parameters, target, random.new(seed), Settings { warm_up_draws: 200 })
+}
+
+type Format = binary | text
+
+fn Format.reload(self, chain: Chain) -> Chain {
+  match self {
+    :binary => bytes.try_decode<Chain>(bytes.encode(chain)) else panic("it didn't read back")
+    :text => json.decode<Chain>(json.encode(chain))
+  }
+}
+
+test "a chain that's saved and read back after every draw matches an unbroken one" {
+  format = each(Format.all)
+  var unbroken = started(u8(each(0..3)))
+  var chain = copy unbroken, run = Run {}
+  for _ in 0..300 {
+    chain = format.reload(chain)
+    run.add(chain.next(target))
+  }
+
+  expect run.draws.any(draw => draw.divergence is not none)
+  expect bytes.encode(run) == bytes.encode(unbroken.sample(target, 100))
+}
+
+test "a run can be split anywhere" (seed: u8, stop: u8, more: u8, format: Format) {
+  var chain = started(seed), unbroken = started(seed), run = Run {}
+  for _ in 0..Int(stop) { run.add(chain.next(target)) }
+  chain = format.reload(chain)
+  run.append(chain.sample(target, more))
+  expected = unbroken.sample(target, max(Int(stop) - 200, 0) + more)
+  expect bytes.encode(run) == bytes.encode(expected)
+}
+
+test "a run reads back as it was written" {
+  var chain = started(1)
+  run = chain.sample(target, 50)
+  expect bytes.try_decode<Run>(bytes.encode(run)) == run
+  expect json.decode<Run>(json.encode(run)) == run
+}
+
+test "a saved chain that makes no sense is refused" {
+  saved = json.encode(started(1))
+  (sound, broken) = each(
+    (`"scales":[1,1,1]`, `"scales":[1,1]`),
+    (`"scales":[1,1,1]`, `"scales":[1,0,1]`),
+    (`"step_size":1,"scales"`, `"step_size":"NaN","scales"`),
+    (`"position":[0,0,0]`, `"position":[0,0]`),
+    (`"position":[0,0,0]`, `"position":[0,0,99]`),
+    (`"max_depth":10`, `"max_depth":63`),
+    (`"spreads":[`, `"spreads":[{},`),
+  )
+
+  expect saved.contains(sound)
+  expect json.try_decode<Chain>(saved.replace(sound, broken)) is none
+}
+
+test "a saved chain that was cut short is refused" {
+  saved = bytes.encode(started(1))
+  for size in 0..saved.size { expect bytes.try_decode<Chain>(saved[..size]) is none }
+}
