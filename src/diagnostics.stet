@@ -1,0 +1,128 @@
+// Split R-hat and effective sample size, as in Gelman and others' Bayesian Data Analysis, third
+// edition, with Geyer's initial monotone sequence to cut off the autocorrelations.
+import math
+import ./autocovariance { mean_autocovariance }
+
+// What some chains say about one quantity. If nothing varies within any half of a chain, there's no
+// sign of mixing at all, so R-hat and the standard error are infinite and the sample size is 0.
+pub data Summary {
+  mean: F64,
+  standard_deviation: F64,
+  standard_error: F64,  // How far the mean is likely to be off, from having only these draws.
+  r_hat: F64,           // This is near 1 if the halves of all the chains agree.
+  effective_sample_size: F64,
+}
+
+pub type BadDraws = no_chains | too_few_draws | unequal_lengths | not_finite
+
+BadDraws is Shown {
+  fn text(self) -> Text {
+    match self {
+      :no_chains => "diagnostics need at least one chain"
+      :too_few_draws => "diagnostics need at least 4 draws from each chain, after warm-up"
+      :unequal_lengths => "the chains don't all have the same number of draws"
+      :not_finite => "a draw isn't finite"
+    }
+  }
+}
+
+pub fn summarize(chains: [List<F64>]) -> Summary fails BadDraws {
+  first = chains.first() else fail BadDraws.no_chains
+  if chains.any(chain => chain.size != first.size) { fail BadDraws.unequal_lengths }
+
+  // Each half needs two draws to have a variance.
+  if first.size < 4 { fail BadDraws.too_few_draws }
+  if chains.any(chain => chain.any(value => not value.is_finite())) { fail BadDraws.not_finite }
+
+  // Scaling by a power of two is exact, and keeps squares from overflowing or vanishing.
+  var largest = 0.0
+  for chain in chains {
+    for value in chain { largest = max(largest, value.abs()) }
+  }
+
+  (_, exponent) = largest.frexp()
+  scaled = summarize_scaled(chains.map(chain => chain.map(value => value.ldexp(-exponent))))
+  Summary {
+    ..scaled,
+    mean: scaled.mean.ldexp(exponent),
+    standard_deviation: scaled.standard_deviation.ldexp(exponent),
+    standard_error: scaled.standard_error.ldexp(exponent),
+  }
+}
+
+fn summarize_scaled(chains: [List<F64>]) -> Summary {
+  pooled = Moments.of(chains.join([]))
+  halves = Halves.of(chains)
+  is_stuck = halves.within == 0.0
+  effective_sample_size = if is_stuck { 0.0 } else { halves.effective_sample_size() }
+  Summary {
+    mean: pooled.mean,
+    standard_deviation: pooled.variance.sqrt(),
+    standard_error: if is_stuck {
+      F64.infinity()
+    } else {
+      (pooled.variance / effective_sample_size).sqrt()
+    },
+    r_hat: if is_stuck { F64.infinity() } else { (halves.overall / halves.within).sqrt() },
+    effective_sample_size,
+  }
+}
+
+data Moments { mean: F64, variance: F64 }
+
+fn Moments.of(values: [F64]) -> Moments {
+  require values.size >= 2
+
+  // Measuring from the first value gives a constant series a variance of exactly 0.
+  origin = values[0]
+  mean = origin + math.sum_of(values, value => value - origin) / F64(values.size)
+  squares = math.sum_of(values, value => (value - mean) * (value - mean))
+  Moments { mean, variance: squares / F64(values.size - 1) }
+}
+
+// Each chain is split in two, so that one that drifts disagrees with itself.
+type Halves {
+  deviations: List<List<F64>>,  // Each half, less its own mean.
+  length: Size,
+  within: F64,  // The mean of the halves' variances.
+  // An estimate of the target's variance, which counts the spread between halves too.
+  overall: F64,
+}
+
+// A chain of odd length loses its middle draw.
+fn Halves.of(chains: [List<F64>]) -> Halves {
+  length = chains[0].size / 2
+  var deviations = List<List<F64>>(), means = List<F64>(), variances = 0.0
+  for chain in chains {
+    for half in [chain[..length], chain[chain.size - length..]] {
+      moments = Moments.of(half)
+      deviations.push(half.map(value => value - moments.mean))
+      means.push(moments.mean)
+      variances += moments.variance
+    }
+  }
+
+  within = variances / F64(means.size)
+  overall = within * F64(length - 1) / F64(length) + Moments.of(means).variance
+  Halves { deviations, length, within, overall }
+}
+
+fn Halves.effective_sample_size(self) -> F64 {
+  var correlations = mean_autocovariance(@deviations, @length)
+  for edit value in correlations { value = 1.0 - (@within - value) / @overall }
+  correlations[0] = 1
+
+  // For a reversible chain, the sums of neighboring lags are positive and fall. Past the point
+  // where their estimates aren't, they're noise.
+  var total = 0.0, pair = F64.infinity()
+  for k in 0..@length / 2 {
+    pair = min(pair, correlations[2 * k] + correlations[2 * k + 1])
+    if pair <= 0.0 { break }
+    total += pair
+  }
+
+  // Draws that alternate are worth more than independent ones, but the estimate of how much more is
+  // unstable, and can even be negative. This is the cap that Vehtari and others (2021) give it.
+  draws = F64(@deviations.size * @length)
+  draws / max(2.0 * total - 1.0, 1.0 / draws.log10())
+}

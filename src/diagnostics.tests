@@ -1,0 +1,89 @@
+import random
+
+// Chains with a variance of 1, in which each draw has this correlation with the one before.
+fn series(count: Size, length: Size, correlation: F64, seed: Int = 1) -> List<List<F64>> {
+  var rng = random.new(seed)
+  List.filled_by(count, _ => {
+    var value = rng.normal()
+    List.filled_by(length, _ => {
+      value = correlation * value + (1.0 - correlation * correlation).sqrt() * rng.normal()
+      value
+    })
+  })
+}
+
+// The halves have means 1.5, 3.5, 4 and 8, and variances 0.5, 0.5, 2 and 2. So W = 5/4, the means'
+// variance is 89/12 and the overall one is 193/24. The autocovariance at lag 1 is -5/16, which
+// makes the autocorrelation 1 - (25/16) / (193/24) = 311/386, and the autocorrelation time 504/193.
+test "a case that was worked by hand" {
+  found = summarize([[1, 2, 3, 4], [3, 5, 7, 9]])
+  expect found.mean == 4.25
+  expect (found.standard_deviation - (49.5 / 7.0).sqrt()).abs() < 1e-14
+  expect (found.r_hat - (193.0 / 30.0).sqrt()).abs() < 1e-14
+  expect (found.effective_sample_size - 8.0 * 193.0 / 504.0).abs() < 1e-14
+  expect summarize([[1, 2, 99, 3, 4], [3, 5, -99, 7, 9]]).r_hat == found.r_hat
+}
+
+test "the effective sample size of an autoregressive series is what theory says" {
+  correlation = each(-0.4, 0.0, 0.5, 0.9)
+  found = summarize(series(4, 20_000, correlation, each(1..4)))
+  expected = 80_000.0 * (1.0 - correlation) / (1.0 + correlation)
+  expect 0.88 < found.effective_sample_size / expected < 1.12
+  expect 0.9 < found.standard_error * expected.sqrt() < 1.1
+  expect 0.999 < found.r_hat < 1.005
+}
+
+test "a chain that's somewhere else is exposed" {
+  var chains = series(4, 1000, 0)
+  for edit value in chains[each(0..4)] { value += 1.0 }
+  found = summarize(chains)
+  expect found.r_hat > 1.05 and found.effective_sample_size < 100.0
+}
+
+test "chains that all drift the same way are exposed, even if there's only one" {
+  var chains = series(each(1, 4), 1000, 0)
+  for edit chain in chains {
+    for i, edit value in chain { value += F64(i) / 500.0 }
+  }
+
+  found = summarize(chains)
+  expect found.r_hat > 1.05 and found.effective_sample_size < 100.0
+}
+
+test "chains that never move get the worst diagnostics, whether or not they agree" {
+  found = summarize([List.filled(1001, 0.1), List.filled(1001, each(0.1, 0.7))])
+  expect found.r_hat == F64.infinity() and found.standard_error == F64.infinity()
+  expect found.effective_sample_size == 0.0
+}
+
+test "draws that alternate exactly get a finite size" {
+  found = summarize([List.filled_by(1000, i => F64(i % 2))])
+  expect (found.effective_sample_size - 3000.0).abs() < 1e-9
+}
+
+test "the units and the origin make no difference" {
+  (scale, origin) = each((1e300, 0.0), (1e-300, 0.0), (-1.0, 1e9))
+  chains = series(2, 200, 0.5)
+  plain = summarize(chains)
+  found = summarize(chains.map(chain => chain.map(value => origin + scale * value)))
+  expect (found.r_hat - plain.r_hat).abs() < 1e-6
+  expect (found.effective_sample_size / plain.effective_sample_size - 1.0).abs() < 1e-5
+  expect ((found.mean - origin) / scale - plain.mean).abs() < 1e-6
+  expect (found.standard_deviation / scale.abs() - plain.standard_deviation).abs() < 1e-6
+}
+
+test "draws that can't be judged are refused" {
+  expect summarize([]) fails :no_chains
+  expect summarize([[1, 2, 3]]) fails :too_few_draws
+  expect summarize([[1, 2, 3, 4], [1, 2, 3, 4, 5]]) fails :unequal_lengths
+  expect summarize([[1, 2, each(F64.nan(), F64.infinity()), 4, 5]]) fails :not_finite
+}
+
+// A NaN would slip past a caller's test for `r_hat > 1.01`.
+test "finite draws never give a NaN" (pairs: List<(F64, F64)>) {
+  finite = pairs.filter(((a, b)) => a.is_finite() and b.is_finite())
+  if finite.size < 4 { return }
+  found = summarize([finite.map(pair => pair.0), finite.map(pair => pair.1)])
+  expect found.mean.is_finite() and found.standard_deviation >= 0.0 and found.standard_error >= 0.0
+  expect found.r_hat > 0.0 and found.effective_sample_size >= 0.0
+}
