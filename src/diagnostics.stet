@@ -4,12 +4,15 @@ import math
 import ./autocovariance { mean_autocovariance }
 
 // What some chains say about one quantity. If nothing varies within any half of a chain, there's no
-// sign of mixing at all, so R-hat and the standard error are infinite and the sample size is 0.
+// sign of mixing at all, so the R-hats and the standard error are infinite and the sample size
+// is 0.
 pub data Summary {
   mean: F64,
   standard_deviation: F64,
   standard_error: F64,  // How far the mean is likely to be off, from having only these draws.
-  r_hat: F64,           // This is near 1 if the halves of all the chains agree.
+  r_hat: F64,           // This is near 1 if the halves of all the chains have the same center.
+  // The R-hat of each draw's distance from the mean, which is near 1 if they have the same spread.
+  folded_r_hat: F64,
   effective_sample_size: F64,
 }
 
@@ -53,19 +56,22 @@ pub fn summarize(chains: [List<F64>]) -> Summary fails BadDraws {
 fn summarize_scaled(chains: [List<F64>]) -> Summary {
   pooled = Moments.of(chains.join([]))
   halves = Halves.of(chains)
-  is_stuck = halves.within == 0.0
-  effective_sample_size = if is_stuck { 0.0 } else { halves.effective_sample_size() }
-  Summary {
+  var summary = Summary {
     mean: pooled.mean,
     standard_deviation: pooled.variance.sqrt(),
-    standard_error: if is_stuck {
-      F64.infinity()
-    } else {
-      (pooled.variance / effective_sample_size).sqrt()
-    },
-    r_hat: if is_stuck { F64.infinity() } else { (halves.overall / halves.within).sqrt() },
-    effective_sample_size,
+    standard_error: F64.infinity(),
+    r_hat: F64.infinity(),
+    folded_r_hat: F64.infinity(),
+    effective_sample_size: 0,
   }
+
+  if halves.within == 0.0 { return summary }
+  summary.effective_sample_size = halves.effective_sample_size()
+  summary.standard_error = (pooled.variance / summary.effective_sample_size).sqrt()
+  summary.r_hat = halves.r_hat()
+  distances = chains.map(chain => chain.map(value => (value - pooled.mean).abs()))
+  summary.folded_r_hat = Halves.of(distances).r_hat()
+  summary
 }
 
 data Moments { mean: F64, variance: F64 }
@@ -105,6 +111,11 @@ fn Halves.of(chains: [List<F64>]) -> Halves {
   within = variances / F64(means.size)
   overall = within * F64(length - 1) / F64(length) + Moments.of(means).variance
   Halves { deviations, length, within, overall }
+}
+
+// Halves that are all one constant agree. Distances can be so when a quantity has just two values.
+fn Halves.r_hat(self) -> F64 {
+  if @overall == 0.0 { 1 } else { (@overall / @within).sqrt() }
 }
 
 fn Halves.effective_sample_size(self) -> F64 {

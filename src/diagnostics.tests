@@ -30,7 +30,7 @@ test "the effective sample size of an autoregressive series is what theory says"
   expected = 80_000.0 * (1.0 - correlation) / (1.0 + correlation)
   expect 0.88 < found.effective_sample_size / expected < 1.12
   expect 0.9 < found.standard_error * expected.sqrt() < 1.1
-  expect 0.999 < found.r_hat < 1.005
+  expect 0.999 < found.r_hat < 1.005 and 0.999 < found.folded_r_hat < 1.005
 }
 
 test "a chain that's somewhere else is exposed" {
@@ -53,12 +53,19 @@ test "chains that all drift the same way are exposed, even if there's only one" 
 test "chains that never move get the worst diagnostics, whether or not they agree" {
   found = summarize([List.filled(1001, 0.1), List.filled(1001, each(0.1, 0.7))])
   expect found.r_hat == F64.infinity() and found.standard_error == F64.infinity()
-  expect found.effective_sample_size == 0.0
+  expect found.folded_r_hat == F64.infinity() and found.effective_sample_size == 0.0
+}
+
+test "one stuck chain among good ones is exposed, wherever it stuck" {
+  var chains = series(4, 1000, 0)
+  chains[2].fill(F64(each(-10..=10)) / 5.0)
+  found = summarize(chains)
+  expect max(found.r_hat, found.folded_r_hat) > 1.03
 }
 
 test "draws that alternate exactly get a finite size" {
   found = summarize([List.filled_by(1000, i => F64(i % 2))])
-  expect (found.effective_sample_size - 3000.0).abs() < 1e-9
+  expect (found.effective_sample_size - 3000.0).abs() < 1e-9 and found.folded_r_hat == 1.0
 }
 
 test "the units and the origin make no difference" {
@@ -85,5 +92,5 @@ test "finite draws never give a NaN" (pairs: List<(F64, F64)>) {
   if finite.size < 4 { return }
   found = summarize([finite.map(pair => pair.0), finite.map(pair => pair.1)])
   expect found.mean.is_finite() and found.standard_deviation >= 0.0 and found.standard_error >= 0.0
-  expect found.r_hat > 0.0 and found.effective_sample_size >= 0.0
+  expect found.r_hat > 0.0 and found.folded_r_hat > 0.0 and found.effective_sample_size >= 0.0
 }
