@@ -5,10 +5,13 @@
 // parameters' own units, since the package adds the Jacobian for any bounds.
 pub module
 
+part report
+
 import bytes { Bytes }
 import json { Json }
 import random { Rng }
 import ./src/bounds { Bounds, is_inside }
+import ./src/diagnostics
 import ./src/dynamics { Particle }
 import ./src/trajectory { Limits }
 import ./src/warm_up { Tuner }

@@ -16,7 +16,7 @@ pub data Summary {
   effective_sample_size: F64,
 }
 
-pub type BadDraws = no_chains | too_few_draws | unequal_lengths | not_finite
+pub type BadDraws = no_chains | too_few_draws | unequal_lengths | unequal_parameters | not_finite
 
 BadDraws is Shown {
   fn text(self) -> Text {
@@ -24,6 +24,7 @@ BadDraws is Shown {
       :no_chains => "diagnostics need at least one chain"
       :too_few_draws => "diagnostics need at least 4 draws from each chain, after warm-up"
       :unequal_lengths => "the chains don't all have the same number of draws"
+      :unequal_parameters => "the draws don't all have the same number of parameters"
       :not_finite => "a draw isn't finite"
     }
   }

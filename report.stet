@@ -1,0 +1,83 @@
+// Judges the runs of one or more chains together.
+part of nuts
+
+pub type Summary = diagnostics.Summary
+pub type BadDraws = diagnostics.BadDraws
+
+// The estimates and diagnostics for any one quantity, such as a function of the parameters, given
+// each chain's values of it in order.
+pub fn summarize(chains: [List<F64>]) -> Summary fails BadDraws { diagnostics.summarize(chains) }
+
+// `chain` is the run's place in the list, and `draw` is the draw's index.
+pub data DivergentDraw { chain: Size, draw: Size, divergence: Divergence }
+
+pub data Report {
+  chains: Size,
+  parameters: List<Summary>,
+  divergences: List<DivergentDraw>,
+  // A few of these are normal, since warm-up tries steps that are too large.
+  warm_up_divergences: List<DivergentDraw>,
+  depth_limit_hits: Size,  // After warm-up.
+}
+
+// Takes one run from each chain. Warm-up draws count only for their divergences.
+pub fn report(runs: [Run]) -> Report fails BadDraws {
+  first_run = runs.first() else fail BadDraws.no_chains
+  first = first_run.draws.first() else fail BadDraws.too_few_draws
+  if runs.any(run => run.draws.any(draw => draw.point.size != first.point.size)) {
+    fail BadDraws.unequal_parameters
+  }
+
+  var parameters = List<Summary>()
+  for index in 0..first.point.size {
+    parameters.push(summarize(runs.map(run => run.values(index))))
+  }
+
+  var divergences = List<DivergentDraw>(), warm_up_divergences = List<DivergentDraw>()
+  for chain, run in runs {
+    add_divergences(edit divergences, chain, run.draws)
+    add_divergences(edit warm_up_divergences, chain, run.warm_up)
+  }
+
+  depth_limit_hits = runs.sum(run => run.draws.count(draw => draw.hit_depth_limit))
+  Report { chains: runs.size, parameters, divergences, warm_up_divergences, depth_limit_hits }
+}
+
+fn add_divergences(edit found: List<DivergentDraw>, chain: Size, draws: [Draw]) {
+  for draw in draws {
+    if draw.divergence is some(divergence) {
+      found.push(DivergentDraw { chain, draw: draw.index, divergence })
+    }
+  }
+}
+
+// These are the thresholds that Vehtari and others (2021) recommend.
+const max_r_hat = 1.01
+const min_effective_draws_per_chain = 100.0
+
+// Each sign of trouble, as a sentence. Having none doesn't prove that the chains converged.
+pub fn Report.warnings(self) -> List<Text> {
+  var warnings = List<Text>()
+  if @divergences.first() is some(first) {
+    count = @divergences.size.with_noun("draw", "draws")
+    warnings.push("{count} diverged after warm-up. In the first, {first.divergence.cause}.")
+  }
+
+  if @depth_limit_hits > 0 {
+    warnings.push("{@depth_limit_hits.with_noun("draw", "draws")} stopped at max_depth.")
+  }
+
+  for index, summary in @parameters {
+    r_hat = max(summary.r_hat, summary.folded_r_hat)
+    if r_hat > max_r_hat {
+      warnings.push("Parameter {index} hasn't mixed: its R-hat is {r_hat.to_fixed(3)}.")
+    }
+
+    size = summary.effective_sample_size
+    if size < min_effective_draws_per_chain * F64(@chains) {
+      warnings.push("Parameter {index} has an effective sample size of only {size.to_fixed(0)}.")
+    }
+  }
+
+  warnings
+}

@@ -1,0 +1,85 @@
+import nuts { Chain, Parameter, Run, Settings }
+import random
+
+// Runs a chain from each start, with one parameter.
+fn runs_from(
+  starts: [F64],
+  density: fn([F64], edit [F64]) -> F64,
+  settings: Settings = Settings {},
+) -> List<Run> {
+  var runs = List<Run>()
+  for index, start in starts {
+    var chain = Chain.new([Parameter { start }], density, random.stream(1, index), settings)
+    runs.push(chain.sample(density, 1000))
+  }
+
+  runs
+}
+
+fn bowl(x: [F64], edit gradient: [F64]) -> F64 {
+  gradient[0] = -x[0]
+  -x[0] * x[0] / 2.0
+}
+
+test "an easy target gets no warnings, and warm-up is left out of its estimates" {
+  report = nuts.report(runs_from([-1e6, -1, 1, 1e3], bowl))
+  expect report.warnings().is_empty() and not report.warm_up_divergences.is_empty()
+  summary = report.parameters[0]
+  expect summary.mean.abs() < 4.0 * summary.standard_error < 0.15
+  expect 0.95 < summary.standard_deviation < 1.05
+}
+
+test "chains in two distant modes are exposed" {
+  report = nuts.report(runs_from([-20, 20], (x, edit gradient) => {
+    bowl([x[0] - 20.0.copysign(x[0])], edit gradient)
+  }))
+
+  warnings = report.warnings()
+  expect warnings.any(text => text.starts_with("Parameter 0 hasn't mixed: its R-hat is "))
+  expect warnings.has("Parameter 0 has an effective sample size of only 2.")
+}
+
+test "the report lists a divergence for each time that the density wasn't finite" {
+  var faults = List<F64>()
+  runs = runs_from(
+    [0, 1],
+    (x, edit gradient) => {
+      if x[0] <= 2.0 { return bowl(x, edit gradient) }
+      faults.push(x[0])
+      F64.nan()
+    },
+    Settings { max_energy_error: F64.max_value() },
+  )
+
+  report = nuts.report(runs)
+  listed =
+    (report.warm_up_divergences + report.divergences).sorted_by(item => (item.chain, item.draw))
+  expect listed.map(item => item.divergence.point[0]) == faults
+  for item in listed {
+    draws = runs[item.chain].warm_up + runs[item.chain].draws
+    expect draws[item.draw].divergence == item.divergence
+  }
+
+  expect report.warm_up_divergences.all(item => item.draw < 1000)
+  expect report.divergences.all(item => item.draw >= 1000)
+  expect report.warnings()[0].strip_prefix("{report.divergences.size.with_commas()} draws ")
+    == "diverged after warm-up. In the first, the log density wasn't finite."
+}
+
+test "draws that stop at the depth limit are counted" {
+  settings = Settings { warm_up_draws: 0, step_size: 1e-9, max_depth: 2 }
+  report = nuts.report(runs_from([0, 1], bowl, settings))
+  expect report.depth_limit_hits == 2000
+    and report.warnings()[0] == "2,000 draws stopped at max_depth."
+}
+
+test "runs that don't belong together are refused" {
+  expect nuts.report([]) fails :no_chains
+  expect nuts.report([Run {}]) fails :too_few_draws
+
+  var runs = runs_from([0, 1], bowl)
+  _ = runs[1].draws.pop()
+  expect nuts.report(runs) fails :unequal_lengths
+  runs[1].draws[5].point.clear()
+  expect nuts.report(runs) fails :unequal_parameters
+}
