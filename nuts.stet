@@ -10,7 +10,7 @@ part report
 import bytes { Bytes }
 import json { Json }
 import random { Rng }
-import ./src/bounds { Bounds, is_inside }
+import ./src/bounds { Bounds, is_inside, maps_inside }
 import ./src/diagnostics
 import ./src/dynamics { Particle }
 import ./src/trajectory { Limits }
@@ -104,7 +104,13 @@ pub type Chain {
   claim @tuning.scales.size == @bounds.size, "must have a scale for each parameter"
   claim @tuner.spreads.size == @bounds.size, "must have warm-up sums for each parameter"
   claim @tuning.is_usable(), "must have a positive step size and scales"
-  claim is_inside(@position, @bounds), "must be inside its bounds"
+  claim maps_inside(@position, @bounds), "must be inside its bounds"
+  // The bounds and settings never change, and nor does the tuning once warm-up is over.
+  claim every pub method {
+    identical(@bounds, old @bounds)
+      and identical(@settings, old @settings)
+      and ((old self).is_warming_up() or (not @is_warming_up() and identical(@tuning, old @tuning)))
+  }
 
 pub Chain is Bytes, Json { is_saved = true }
 
@@ -116,6 +122,17 @@ pub fn Chain.new<E>(
   take rng: Rng,
   settings: Settings = Settings {},
 ) -> Chain fails BadStart | E {
+  claim if succeeds {
+    result.bounds.size == parameters.size and every i, parameter in parameters {
+      result.bounds[i].low == parameter.low and result.bounds[i].high == parameter.high
+    }
+  }
+
+  claim before dynamics.call_density(point) {
+    point.size == parameters.size
+      and every i, parameter in parameters { parameter.low < point[i] < parameter.high }
+  }
+
   if parameters.is_empty() { fail BadStart.no_parameters }
   bounds = parameters.map(parameter => Bounds { low: parameter.low, high: parameter.high })
   var position = List<F64>()
@@ -132,12 +149,28 @@ pub fn Chain.new<E>(
   Chain { settings, tuning, draws_made: 0, bounds, position, rng, tuner: Tuner.new(tuning) }
 }
 
-pub fn Chain.is_warming_up(self) -> Bool { @draws_made < @settings.warm_up_draws }
+pub fn Chain.is_warming_up(self) -> Bool {
+  claim result == (@draws_made < @settings.warm_up_draws)
+
+  @draws_made < @settings.warm_up_draws
+}
 
 // Finishes any warm-up that's left, and then makes `count` draws. If the density fails, so does
 // this, and the chain is left as it was.
 pub fn Chain.sample<E>(edit self, density: fn([F64], edit [F64]) -> F64 fails E, count: Size) -> Run
     fails E {
+  claim if fails { identical(self, old self) }
+  claim if succeeds { result.draws.size == count and not @is_warming_up() }
+  claim if succeeds {
+    every draw in result.draws { not draw.is_warm_up and is_inside(draw.point, @bounds) }
+  }
+
+  claim if succeeds {
+    every draw in result.warm_up { is_inside(draw.point, @bounds) }
+  }
+
+  claim before dynamics.call_density(point) { is_inside(point, old @bounds) }
+
   var chain = self, run = Run {}
   while chain.is_warming_up() { run.add(chain.next(density)) }
   for _ in 0..count { run.add(chain.next(density)) }
@@ -148,6 +181,14 @@ pub fn Chain.sample<E>(edit self, density: fn([F64], edit [F64]) -> F64 fails E,
 // Makes one draw, which may be part of warm-up. If the density fails, so does this, and the chain
 // is left as it was.
 pub fn Chain.next<E>(edit self, density: fn([F64], edit [F64]) -> F64 fails E) -> Draw fails E {
+  claim if fails { identical(self, old self) }
+  claim if succeeds {
+    @draws_made == old @draws_made + 1 and result.is_warm_up == (old self).is_warming_up()
+  }
+
+  claim if succeeds { is_inside(result.point, @bounds) }
+  claim before dynamics.call_density(point) { is_inside(point, old @bounds) }
+
   var rng = @rng, momentum = List.filled(@position.size, 0.0)
   for edit part in momentum { part = rng.normal() }
   start = Particle.new(@position, momentum)

@@ -20,8 +20,12 @@ pub fn Bounds.has(self, value: F64) -> Bool {
   @low < value < @high
 }
 
+pub spec fn is_inside(point: [F64], ranges: [Bounds]) -> Bool {
+  point.size == ranges.size and every i, range in ranges { range.low < point[i] < range.high }
+}
+
 // Whether a position maps to a point that's inside all of its bounds.
-pub fn is_inside(position: [F64], ranges: [Bounds]) -> Bool {
+pub fn maps_inside(position: [F64], ranges: [Bounds]) -> Bool {
   position.size == ranges.size
     and every i, range in ranges { range.has(range.map(position[i]).value) }
 }

@@ -2,7 +2,7 @@
 import bytes { Bytes }
 import json { Json }
 import math
-import ./bounds { Bounds, Mapped }
+import ./bounds { Bounds, Mapped, is_inside, maps_inside }
 
 // What made a trajectory diverge. Parameters are numbered from 0.
 pub type Cause =
@@ -35,6 +35,10 @@ pub data Site {
   gradient: List<F64>,  // By the position, and with the Jacobian.
 }
 
+pub spec fn Site.is_within(self, bounds: [Bounds]) -> Bool {
+  is_inside(@point, bounds) and maps_inside(@position, bounds)
+}
+
 // The momentum is in units of each parameter's scale, so it's drawn from a standard normal.
 pub data Particle { site: Site, momentum: List<F64>, energy: F64, mapped: List<Mapped> }
 
@@ -53,6 +57,13 @@ pub fn Particle.evaluate<E>(
   bounds: [Bounds],
   density: fn([F64], edit [F64]) -> F64 fails E,
 ) -> Cause? fails E {
+  require @site.position.size == bounds.size, @site.point.size == bounds.size
+
+  claim identical(@site.position, old @site.position)
+  claim if maps_inside(@site.position, bounds) or (succeeds and result is none) {
+    @site.is_within(bounds)
+  }
+
   @update_site(bounds, density) else @update_energy()
 }
 
@@ -64,6 +75,10 @@ pub fn Particle.leapfrog<E>(
   bounds: [Bounds],
   density: fn([F64], edit [F64]) -> F64 fails E,
 ) -> Cause? fails E {
+  require @site.position.size == bounds.size, @site.point.size == bounds.size
+
+  claim if succeeds and result is none { @site.is_within(bounds) }
+
   add_scaled(edit @momentum, step / 2.0, scales, @site.gradient)
   add_scaled(edit @site.position, step, scales, @momentum)
   if @update_site(bounds, density) is some(cause) { return cause }
@@ -82,15 +97,16 @@ fn Particle.update_site<E>(
   bounds: [Bounds],
   density: fn([F64], edit [F64]) -> F64 fails E,
 ) -> Cause? fails E {
-  for i, range in bounds {
-    @mapped[i] = range.map(@site.position[i])
-    @site.point[i] = @mapped[i].value
+  require @site.position.size == bounds.size, @site.point.size == bounds.size
+
+  claim identical(@site.position, old @site.position)
+  claim if maps_inside(@site.position, bounds) or (succeeds and result is none) {
+    @site.is_within(bounds)
   }
 
-  for i, range in bounds {
-    if not range.has(@site.point[i]) { return :unrepresentable(i) }
-  }
+  claim before call_density(point) { is_inside(point, bounds) }
 
+  if @update_point(bounds) is some(index) { return :unrepresentable(index) }
   @site.gradient.fill(0)
   @site.log_density = call_density(@site.point, edit @site.gradient, density)
   if not @site.log_density.is_finite() { return :non_finite_density }
@@ -98,6 +114,30 @@ fn Particle.update_site<E>(
   for i, mapped in @mapped {
     @site.gradient[i] = @site.gradient[i] * mapped.slope + mapped.log_jacobian_slope
     if not @site.gradient[i].is_finite() { return :non_finite_gradient(i) }
+  }
+
+  none
+}
+
+// Returns the first parameter that isn't inside its bounds.
+fn Particle.update_point(edit self, bounds: [Bounds]) -> Int? {
+  require @site.position.size == bounds.size, @site.point.size == bounds.size
+
+  claim identical(@site.position, old @site.position)
+  claim (result is none) == maps_inside(@site.position, bounds)
+  claim if result is none { is_inside(@site.point, bounds) }
+
+  for i, range in bounds {
+    invariant every j in 0..i {
+      identical(@site.point[j], bounds[j].map(@site.position[j]).value)
+    }
+
+    @mapped[i] = range.map(@site.position[i])
+    @site.point[i] = @mapped[i].value
+  }
+
+  for i, range in bounds {
+    if not range.has(@site.point[i]) { return i }
   }
 
   none

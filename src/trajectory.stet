@@ -4,7 +4,7 @@
 // target is preserved because every reason to stop is a fact about a node of the trajectory's
 // binary tree, wherever in it the chain began. A branch that has such a node is thrown away whole.
 import random { Rng }
-import ./bounds { Bounds }
+import ./bounds { Bounds, is_inside, maps_inside }
 import ./dynamics { Cause, Particle, Site }
 import ./spans { Spans }
 
@@ -46,6 +46,12 @@ pub fn transition<E>(
   edit rng: Rng,
   density: fn([F64], edit [F64]) -> F64 fails E,
 ) -> Transition fails E {
+  claim if succeeds and maps_inside(old start.site.position, bounds) {
+    result.site.is_within(bounds)
+  }
+
+  claim before dynamics.call_density(point) { is_inside(point, bounds) }
+
   // Evaluating the start again costs a call, but leaves a chain with no cache that could go stale.
   var particle = take start
   fault = particle.evaluate(bounds, density)
@@ -57,6 +63,8 @@ pub fn transition<E>(
   }
 
   for depth in 0..limits.max_depth {
+    invariant path.kept.site.is_within(bounds)
+
     if rng.chance(0.5) { path.reverse() }
     is_whole = path.grow_branch(1 << depth, bounds, tuning.scales, edit rng, density)
     if not is_whole or not path.keep_branch(edit rng) { return path.finish(hit_depth_limit: false) }
@@ -131,7 +139,14 @@ fn Trajectory.grow_branch<E>(
   edit rng: Rng,
   density: fn([F64], edit [F64]) -> F64 fails E,
 ) -> Bool fails E {
+  claim identical(@kept, old @kept)
+  claim if succeeds and result and size > 0 { @branch.site.is_within(bounds) }
+  claim before dynamics.call_density(point) { is_inside(point, bounds) }
+
   for done in 0..size {
+    invariant identical(@kept, old @kept)
+    invariant done == 0 or @branch.site.is_within(bounds)
+
     fault = @tip.leapfrog(@step, scales, bounds, density)
     @steps += 1
     @count_call(fault)

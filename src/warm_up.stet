@@ -25,6 +25,9 @@ pub fn Tuner.learn(
 ) {
   require index < length
 
+  claim if (old tuning).is_usable() { tuning.is_usable() }
+  claim tuning.scales.size == old tuning.scales.size and @spreads.size == old @spreads.size
+
   trial = @search.learn(target_acceptance - moved.acceptance)
   propose(edit tuning.step_size, if index + 1 == length { @search.best() } else { trial })
 
@@ -41,8 +44,13 @@ fn Tuner.observe(edit self, site: Site, scales: [F64], count: F64) {
 }
 
 fn Tuner.rescale(edit self, edit tuning: Tuning, count: F64) {
+  claim if (old tuning).is_usable() { tuning.is_usable() }
+  claim tuning.scales.size == old tuning.scales.size and @spreads.size == old @spreads.size
+
   var least_growth = F64.infinity()
   for i, spread in @spreads {
+    invariant if (old tuning).is_usable() { tuning.is_usable() }
+
     before = tuning.scales[i]
     propose(edit tuning.scales[i], before * spread.scale(count))
     least_growth = min(least_growth, tuning.scales[i] / before)
