@@ -188,6 +188,9 @@ pub fn Chain.next<E>(edit self, density: fn([F64], edit [F64]) -> F64 fails E) -
 
   claim if succeeds { is_inside(result.point, @bounds) }
   claim before dynamics.call_density(point) { is_inside(point, old @bounds) }
+  claim dynamics.call_density.calls.size <= 1 << old @settings.max_depth
+  claim if succeeds { result.gradient_calls == dynamics.call_density.calls.size }
+  claim if succeeds and result.divergence is none { dynamics.were_answers_finite() }
 
   var rng = @rng, momentum = List.filled(@position.size, 0.0)
   for edit part in momentum { part = rng.normal() }

@@ -27,6 +27,18 @@ Cause is Shown {
   }
 }
 
+// An unrepresentable point is the only one that the density isn't asked about.
+pub fn calls_made(fault: Cause?) -> Int {
+  if fault is some(:unrepresentable(_)) { 0 } else { 1 }
+}
+
+// Whether the density has given only finite numbers in the calls so far.
+pub spec fn were_answers_finite() -> Bool {
+  every call_density(_, gradient) returned log_density {
+    log_density.is_finite() and every slope in gradient { slope.is_finite() }
+  }
+}
+
 // A place that a chain can be.
 pub data Site {
   position: List<F64>,
@@ -64,6 +76,10 @@ pub fn Particle.evaluate<E>(
     @site.is_within(bounds)
   }
 
+  claim call_density.calls.size <= 1
+  claim if succeeds { call_density.calls.size == calls_made(result) }
+  claim if succeeds and result is none { were_answers_finite() }
+
   @update_site(bounds, density) else @update_energy()
 }
 
@@ -77,7 +93,9 @@ pub fn Particle.leapfrog<E>(
 ) -> Cause? fails E {
   require @site.position.size == bounds.size, @site.point.size == bounds.size
 
-  claim if succeeds and result is none { @site.is_within(bounds) }
+  claim if succeeds and result is none { @site.is_within(bounds) and were_answers_finite() }
+  claim call_density.calls.size <= 1
+  claim if succeeds { call_density.calls.size == calls_made(result) }
 
   add_scaled(edit @momentum, step / 2.0, scales, @site.gradient)
   add_scaled(edit @site.position, step, scales, @momentum)
@@ -105,15 +123,33 @@ fn Particle.update_site<E>(
   }
 
   claim before call_density(point) { is_inside(point, bounds) }
+  claim call_density.calls.size <= 1
+  claim if succeeds { call_density.calls.size == calls_made(result) }
+  claim if succeeds and result is none { were_answers_finite() }
 
   if @update_point(bounds) is some(index) { return :unrepresentable(index) }
   @site.gradient.fill(0)
   @site.log_density = call_density(@site.point, edit @site.gradient, density)
   if not @site.log_density.is_finite() { return :non_finite_density }
 
-  for i, mapped in @mapped {
-    @site.gradient[i] = @site.gradient[i] * mapped.slope + mapped.log_jacobian_slope
-    if not @site.gradient[i].is_finite() { return :non_finite_gradient(i) }
+  pull_back(edit @site.gradient, @mapped).map(index => Cause.non_finite_gradient(index))
+}
+
+// Turns a gradient by the values into one by the positions. Returns the first part that isn't
+// finite.
+fn pull_back(edit gradient: [F64], all_mapped: [Mapped]) -> Int? {
+  require gradient.size == all_mapped.size
+
+  claim if result is none {
+    every slope in old gradient { slope.is_finite() }
+  }
+
+  for i, mapped in all_mapped {
+    invariant every j in 0..i { (old gradient)[j].is_finite() }
+    invariant every j in i..gradient.size { identical(gradient[j], (old gradient)[j]) }
+
+    gradient[i] = gradient[i] * mapped.slope + mapped.log_jacobian_slope
+    if not gradient[i].is_finite() { return i }
   }
 
   none

@@ -5,7 +5,7 @@
 // binary tree, wherever in it the chain began. A branch that has such a node is thrown away whole.
 import random { Rng }
 import ./bounds { Bounds, is_inside, maps_inside }
-import ./dynamics { Cause, Particle, Site }
+import ./dynamics { Cause, Particle, Site, calls_made, were_answers_finite }
 import ./spans { Spans }
 
 // 2^62 is the largest power of two that fits in an Int.
@@ -51,12 +51,15 @@ pub fn transition<E>(
   }
 
   claim before dynamics.call_density(point) { is_inside(point, bounds) }
+  claim dynamics.call_density.calls.size <= 1 << limits.max_depth
+  claim if succeeds { result.gradient_calls == dynamics.call_density.calls.size }
+  claim if succeeds and result.divergence is none { were_answers_finite() }
 
   // Evaluating the start again costs a call, but leaves a chain with no cache that could go stale.
   var particle = take start
   fault = particle.evaluate(bounds, density)
   var path = Trajectory.new(particle, tuning.step_size, limits)
-  path.count_call(fault)
+  path.gradient_calls += calls_made(fault)
   if fault is some(cause) {
     path.report(cause)
     return path.finish(hit_depth_limit: false)
@@ -64,6 +67,8 @@ pub fn transition<E>(
 
   for depth in 0..limits.max_depth {
     invariant path.kept.site.is_within(bounds)
+    invariant path.gradient_calls == dynamics.call_density.calls.size <= 1 << depth
+    invariant path.divergence is not none or were_answers_finite()
 
     if rng.chance(0.5) { path.reverse() }
     is_whole = path.grow_branch(1 << depth, bounds, tuning.scales, edit rng, density)
@@ -142,14 +147,23 @@ fn Trajectory.grow_branch<E>(
   claim identical(@kept, old @kept)
   claim if succeeds and result and size > 0 { @branch.site.is_within(bounds) }
   claim before dynamics.call_density(point) { is_inside(point, bounds) }
+  claim dynamics.call_density.calls.size <= max(size, 0)
+  claim if succeeds {
+    @gradient_calls == old @gradient_calls + dynamics.call_density.calls.size
+  }
+
+  claim if succeeds and @divergence is none { old @divergence is none and were_answers_finite() }
 
   for done in 0..size {
+    invariant dynamics.call_density.calls.size <= done
+    invariant @gradient_calls == old @gradient_calls + dynamics.call_density.calls.size
+    invariant if @divergence is none { old @divergence is none and were_answers_finite() }
     invariant identical(@kept, old @kept)
     invariant done == 0 or @branch.site.is_within(bounds)
 
     fault = @tip.leapfrog(@step, scales, bounds, density)
     @steps += 1
-    @count_call(fault)
+    @gradient_calls += calls_made(fault)
     if fault is some(cause) {
       @report(cause)
       return false
@@ -200,11 +214,6 @@ fn Trajectory.keep_branch(edit self, edit rng: Rng) -> Bool {
   @kept.energies = @kept.energies.join(@branch.energies)
   has_turned = @spans.merge()
   not has_turned and (@divergence is none or @limits.follows_falls)
-}
-
-// An unrepresentable point is the only one that the density isn't asked about.
-fn Trajectory.count_call(edit self, fault: Cause?) {
-  if fault is not some(:unrepresentable(_)) { @gradient_calls += 1 }
 }
 
 fn Trajectory.report(edit self, cause: Cause) {
