@@ -191,6 +191,11 @@ pub fn Chain.next<E>(edit self, density: fn([F64], edit [F64]) -> F64 fails E) -
   claim dynamics.call_density.calls.size <= 1 << old @settings.max_depth
   claim if succeeds { result.gradient_calls == dynamics.call_density.calls.size }
   claim if succeeds and result.divergence is none { dynamics.were_answers_finite() }
+  claim if succeeds and result.divergence is none {
+    any trajectory.transition returned moved {
+      moved.energy_range.shows_no_error(@settings.max_energy_error)
+    }
+  }
 
   var rng = @rng, momentum = List.filled(@position.size, 0.0)
   for edit part in momentum { part = rng.normal() }

@@ -39,6 +39,11 @@ pub spec fn were_answers_finite() -> Bool {
   }
 }
 
+// Whether every energy that has been worked out so far is in this range.
+pub spec fn were_energies_within(low: F64, high: F64) -> Bool {
+  every Particle.total_energy returned energy { low <= energy <= high }
+}
+
 // A place that a chain can be.
 pub data Site {
   position: List<F64>,
@@ -79,6 +84,9 @@ pub fn Particle.evaluate<E>(
   claim call_density.calls.size <= 1
   claim if succeeds { call_density.calls.size == calls_made(result) }
   claim if succeeds and result is none { were_answers_finite() }
+  claim if succeeds and result is none {
+    @energy.is_finite() and were_energies_within(@energy, @energy)
+  }
 
   @update_site(bounds, density) else @update_energy()
 }
@@ -94,6 +102,10 @@ pub fn Particle.leapfrog<E>(
   require @site.position.size == bounds.size, @site.point.size == bounds.size
 
   claim if succeeds and result is none { @site.is_within(bounds) and were_answers_finite() }
+  claim if succeeds and result is none {
+    @energy.is_finite() and were_energies_within(@energy, @energy)
+  }
+
   claim call_density.calls.size <= 1
   claim if succeeds { call_density.calls.size == calls_made(result) }
 
@@ -180,9 +192,13 @@ fn Particle.update_point(edit self, bounds: [Bounds]) -> Int? {
 }
 
 fn Particle.update_energy(edit self) -> Cause? {
-  log_jacobian = math.sum_of(@mapped, mapped => mapped.log_jacobian)
-  @energy = math.dot(@momentum, @momentum) / 2.0 - @site.log_density - log_jacobian
+  @energy = @total_energy()
   if @energy.is_finite() { none } else { :non_finite_energy }
+}
+
+fn Particle.total_energy(self) -> F64 {
+  log_jacobian = math.sum_of(@mapped, mapped => mapped.log_jacobian)
+  math.dot(@momentum, @momentum) / 2.0 - @site.log_density - log_jacobian
 }
 
 // Every call of the user's function goes through here, so that claims can count and inspect them.

@@ -5,7 +5,7 @@
 // binary tree, wherever in it the chain began. A branch that has such a node is thrown away whole.
 import random { Rng }
 import ./bounds { Bounds, is_inside, maps_inside }
-import ./dynamics { Cause, Particle, Site, calls_made, were_answers_finite }
+import ./dynamics { Cause, Particle, Site, calls_made, were_answers_finite, were_energies_within }
 import ./spans { Spans }
 
 // 2^62 is the largest power of two that fits in an Int.
@@ -29,12 +29,28 @@ pub fn Tuning.is_usable(self) -> Bool {
 // `point` is where the trajectory first met trouble. It may not be finite, or inside the bounds.
 pub data Divergence { cause: Cause, point: List<F64> }
 
+// The lowest and highest energies of all the states that were met, including any thrown away.
+pub data EnergyRange { low: F64, high: F64 }
+
+// Takes in an energy, and returns the new width.
+fn EnergyRange.widen(edit self, energy: F64) -> F64 {
+  if energy < @low { @low = energy }
+  if energy > @high { @high = energy }
+  @high - @low
+}
+
+// Whether this holds every energy that has been worked out so far, and is no wider than the limit.
+pub spec fn EnergyRange.shows_no_error(self, limit: F64) -> Bool {
+  were_energies_within(@low, @high) and not (@high - @low > limit)
+}
+
 pub data Transition {
   site: Site,
   divergence: Divergence?,
   hit_depth_limit: Bool,
   gradient_calls: Int,
   acceptance: F64,
+  energy_range: EnergyRange,
 }
 
 // Moves on from a new particle, whose momentum was drawn from a standard normal.
@@ -46,6 +62,8 @@ pub fn transition<E>(
   edit rng: Rng,
   density: fn([F64], edit [F64]) -> F64 fails E,
 ) -> Transition fails E {
+  require limits.max_energy_error >= 0.0
+
   claim if succeeds and maps_inside(old start.site.position, bounds) {
     result.site.is_within(bounds)
   }
@@ -54,6 +72,9 @@ pub fn transition<E>(
   claim dynamics.call_density.calls.size <= 1 << limits.max_depth
   claim if succeeds { result.gradient_calls == dynamics.call_density.calls.size }
   claim if succeeds and result.divergence is none { were_answers_finite() }
+  claim if succeeds and result.divergence is none {
+    result.energy_range.shows_no_error(limits.max_energy_error)
+  }
 
   // Evaluating the start again costs a call, but leaves a chain with no cache that could go stale.
   var particle = take start
@@ -69,6 +90,9 @@ pub fn transition<E>(
     invariant path.kept.site.is_within(bounds)
     invariant path.gradient_calls == dynamics.call_density.calls.size <= 1 << depth
     invariant path.divergence is not none or were_answers_finite()
+    invariant path.divergence is not none
+      or path.energy_range.shows_no_error(limits.max_energy_error)
+    invariant identical(path.limits, limits) and path.energy_range.low <= path.energy_range.high
 
     if rng.chance(0.5) { path.reverse() }
     is_whole = path.grow_branch(1 << depth, bounds, tuning.scales, edit rng, density)
@@ -106,6 +130,7 @@ type Trajectory {
   kept: Sample,
   branch: Sample,
   start_energy: F64,
+  energy_range: EnergyRange,
   limits: Limits,
   steps: Int = 0,
   gradient_calls: Int = 0,
@@ -125,6 +150,7 @@ fn Trajectory.new(start: Particle, step: F64, limits: Limits) -> Trajectory {
     kept,
     branch: kept,
     start_energy: start.energy,
+    energy_range: EnergyRange { low: start.energy, high: start.energy },
     limits,
   }
 }
@@ -144,6 +170,8 @@ fn Trajectory.grow_branch<E>(
   edit rng: Rng,
   density: fn([F64], edit [F64]) -> F64 fails E,
 ) -> Bool fails E {
+  require @energy_range.low <= @energy_range.high
+
   claim identical(@kept, old @kept)
   claim if succeeds and result and size > 0 { @branch.site.is_within(bounds) }
   claim before dynamics.call_density(point) { is_inside(point, bounds) }
@@ -153,8 +181,20 @@ fn Trajectory.grow_branch<E>(
   }
 
   claim if succeeds and @divergence is none { old @divergence is none and were_answers_finite() }
+  claim identical(@limits, old @limits)
+  claim @energy_range.low <= old @energy_range.low and old @energy_range.high <= @energy_range.high
+  claim if succeeds and @divergence is none and size > 0 {
+    @energy_range.shows_no_error(@limits.max_energy_error)
+  }
 
   for done in 0..size {
+    invariant @energy_range.low <= old @energy_range.low
+      and old @energy_range.high <= @energy_range.high
+    invariant if @divergence is none { were_energies_within(@energy_range.low, @energy_range.high) }
+    invariant if @divergence is none and done > 0 {
+      @energy_range.shows_no_error(@limits.max_energy_error)
+    }
+
     invariant dynamics.call_density.calls.size <= done
     invariant @gradient_calls == old @gradient_calls + dynamics.call_density.calls.size
     invariant if @divergence is none { old @divergence is none and were_answers_finite() }
@@ -171,7 +211,7 @@ fn Trajectory.grow_branch<E>(
 
     @acceptance_sum += min(1.0, (@start_energy - @tip.energy).exp())
     @add_tip_to_branch(is_first: done == 0, edit rng)
-    error = @energy_error()
+    error = @energy_range.widen(@tip.energy)
     if error > @limits.max_energy_error {
       @report(:energy_error(error))
       if @is_branch_ruined() { return false }
@@ -184,10 +224,6 @@ fn Trajectory.grow_branch<E>(
   }
 
   true
-}
-
-fn Trajectory.energy_error(self) -> F64 {
-  max(@branch.energies.high, @kept.energies.high) - min(@branch.energies.low, @kept.energies.low)
 }
 
 // Only an error within the branch can rule it out. If one between it and the older states could,
@@ -225,6 +261,7 @@ fn Trajectory.finish(take self, hit_depth_limit: Bool) -> Transition {
     site: @kept.site,
     divergence: @divergence,
     hit_depth_limit,
+    energy_range: @energy_range,
     gradient_calls: @gradient_calls,
     acceptance: if @steps == 0 { 0 } else { @acceptance_sum / F64(@steps) },
   }
