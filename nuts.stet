@@ -75,6 +75,8 @@ pub data Draw {
 pub data Run { warm_up: List<Draw> = [], draws: List<Draw> = [] }
 
 pub fn Run.add(edit self, take draw: Draw) {
+  claim @has_no_divergence() == ((old self).has_no_divergence() and old draw.divergence is none)
+
   if draw.is_warm_up { @warm_up.push(draw) } else { @draws.push(draw) }
 }
 
@@ -85,7 +87,16 @@ pub fn Run.append(edit self, take later: Run) {
 }
 
 // One parameter's value in each draw after warm-up.
-pub fn Run.values(self, parameter: Size) -> List<F64> { @draws.map(draw => draw.point[parameter]) }
+pub fn Run.values(self, parameter: Size) -> List<F64> {
+  require every draw in @draws { parameter < draw.point.size }
+
+  @draws.map(draw => draw.point[parameter])
+}
+
+spec fn Run.has_no_divergence(self) -> Bool {
+  (every draw in @warm_up { draw.divergence is none })
+    and every draw in @draws { draw.divergence is none }
+}
 
 pub Draw is Bytes, Json { is_saved = true }
 pub Run is Bytes, Json { is_saved = true }
@@ -170,10 +181,22 @@ pub fn Chain.sample<E>(edit self, density: fn([F64], edit [F64]) -> F64 fails E,
   }
 
   claim before dynamics.call_density(point) { is_inside(point, old @bounds) }
+  claim if succeeds and result.has_no_divergence() { dynamics.were_answers_finite() }
 
   var chain = self, run = Run {}
-  while chain.is_warming_up() { run.add(chain.next(density)) }
-  for _ in 0..count { run.add(chain.next(density)) }
+  while chain.is_warming_up() {
+    decreases chain.settings.warm_up_draws - chain.draws_made
+    invariant if run.has_no_divergence() { dynamics.were_answers_finite() }
+
+    run.add(chain.next(density))
+  }
+
+  for _ in 0..count {
+    invariant if run.has_no_divergence() { dynamics.were_answers_finite() }
+
+    run.add(chain.next(density))
+  }
+
   self = chain
   run
 }

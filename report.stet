@@ -22,6 +22,13 @@ pub data Report {
 
 // Takes one run from each chain. Warm-up draws count only for their divergences.
 pub fn report(runs: [Run]) -> Report fails BadDraws {
+  claim if succeeds {
+    every chain, run in runs {
+      lists_all(result.divergences, chain, run.draws)
+        and lists_all(result.warm_up_divergences, chain, run.warm_up)
+    }
+  }
+
   first_run = runs.first() else fail BadDraws.no_chains
   first = first_run.draws.first() else fail BadDraws.too_few_draws
   if runs.any(run => run.draws.any(draw => draw.point.size != first.point.size)) {
@@ -35,6 +42,9 @@ pub fn report(runs: [Run]) -> Report fails BadDraws {
 
   var divergences = List<DivergentDraw>(), warm_up_divergences = List<DivergentDraw>()
   for chain, run in runs {
+    invariant every done in 0..chain { lists_all(divergences, done, runs[done].draws) }
+    invariant every done in 0..chain { lists_all(warm_up_divergences, done, runs[done].warm_up) }
+
     add_divergences(edit divergences, chain, run.draws)
     add_divergences(edit warm_up_divergences, chain, run.warm_up)
   }
@@ -44,9 +54,27 @@ pub fn report(runs: [Run]) -> Report fails BadDraws {
 }
 
 fn add_divergences(edit found: List<DivergentDraw>, chain: Size, draws: [Draw]) {
-  for draw in draws {
+  claim lists_all(found, chain, draws)
+  claim found.size >= old found.size and every i, item in old found { identical(found[i], item) }
+
+  for at, draw in draws {
+    invariant lists_all(found, chain, draws[..at])
+    invariant found.size >= old found.size
+      and every i, item in old found { identical(found[i], item) }
+
     if draw.divergence is some(divergence) {
       found.push(DivergentDraw { chain, draw: draw.index, divergence })
+    }
+  }
+}
+
+// Whether each of a chain's draws that diverged is in the list.
+spec fn lists_all(found: [DivergentDraw], chain: Int, draws: [Draw]) -> Bool {
+  every draw in draws {
+    if draw.divergence is some(divergence) {
+      any item in found {
+        item.chain == chain and item.draw == draw.index and identical(item.divergence, divergence)
+      }
     }
   }
 }
@@ -57,6 +85,8 @@ const min_effective_draws_per_chain = 100.0
 
 // Each sign of trouble, as a sentence. Having none doesn't prove that the chains converged.
 pub fn Report.warnings(self) -> List<Text> {
+  claim if result.is_empty() { @divergences.is_empty() and @depth_limit_hits == 0 }
+
   var warnings = List<Text>()
   if @divergences.first() is some(first) {
     count = @divergences.size.with_noun("draw", "draws")
