@@ -1,0 +1,40 @@
+// Runs the package at sizes where quadratic work, or memory for each step, would be noticed.
+import math
+import nuts { Chain, Parameter, Settings }
+import random
+
+data Wrong { what: Text }
+
+fn bowl(point: [F64], edit gradient: [F64]) -> F64 {
+  for i, x in point { gradient[i] = -x }
+  -math.dot(point, point) / 2.0
+}
+
+fn many_parameters() {
+  start = List.filled(10_000, Parameter { start: 1 })
+  var chain = Chain.new(start, bowl, random.new(1), Settings { warm_up_draws: 200 })
+  report = nuts.report([chain.sample(bowl, 200)])
+  variance = math.sum_of(report.parameters, found => found.standard_deviation.powi(2)) / 10_000.0
+  if not (0.98 < variance < 1.02) { fail Wrong { what: "the variance is {variance}" } }
+}
+
+fn deep_trajectory() {
+  settings = Settings { warm_up_draws: 0, step_size: 1e-9, max_depth: 22 }
+  var chain = Chain.new([Parameter { start: 0 }], bowl, random.new(1), settings)
+  calls = chain.next(bowl).gradient_calls
+  if calls != 1 << 22 { fail Wrong { what: "the draw made {calls} calls" } }
+}
+
+// Chains that never meet need the autocorrelation at every lag.
+fn long_unmixed_chains() {
+  var rng = random.new(1)
+  chains = List.filled_by(4, chain => List.filled_by(1_000_000, _ => F64(chain) + rng.normal()))
+  size = nuts.summarize(chains).effective_sample_size
+  if not (size < 10.0) { fail Wrong { what: "the effective sample size is {size}" } }
+}
+
+fn main() {
+  many_parameters()
+  deep_trajectory()
+  long_unmixed_chains()
+}
