@@ -36,8 +36,9 @@ pub data Parameter {
 pub data Settings {
   // With 0, the chain keeps the step size and the scales that it was given.
   warm_up_draws: Size = 1000,
-  // A higher target gives smaller steps, which are slower but diverge less.
-  target_acceptance: Acceptance = 0.8,
+  // A higher target gives smaller steps, which are slower but diverge less. At the customary 0.8,
+  // even an exponential distribution diverges about once in a thousand draws.
+  target_acceptance: Acceptance = 0.9,
   // A draw calls the density at most 2^max_depth times.
   max_depth: Depth = 10,
   // A trajectory diverges if its highest and lowest energies are further apart than this.

@@ -93,6 +93,16 @@ test "parameters with each kind of bound get their own distributions" {
   expect_moments(run.values(3), 16, 12.0.sqrt())
 }
 
+test "the default settings don't diverge on an exponential distribution" {
+  (_, run) = fit([Parameter { start: 1, low: 0 }], (x, edit gradient) => {
+    gradient[0] = -1
+    -x[0]
+  })
+
+  expect_moments(run.values(0), 1, 1)
+  expect run.draws.all(draw => draw.divergence is none)
+}
+
 test "a chain that can't move, or never stops moving, keeps a usable tuning" {
   is_stuck = each(true, false)
   settings = Settings { warm_up_draws: 5000, max_depth: 3 }
