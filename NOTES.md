@@ -12,3 +12,13 @@
 5. I'm told of every trajectory that met a non-finite value or an excessive energy error.
 6. No draw calls my density more than 2^max_depth times.
 7. Chains that are stuck, drifting or centered in different places don't get good diagnostics.
+
+## Other rules that a user would notice
+- A parameter with one bound is sampled as the log of its distance from it, and one with two as its log odds. A trajectory that comes so near a bound that the value rounds to it is divergent.
+- The scales are one number for each parameter. Correlations aren't learned, so strong ones cost more gradient calls.
+- A warm-up of 1000 draws tunes only the step size for 75, then estimates the scales in windows of 25, 50, 100, 200 and 450, and fits the step size in the last 100. Other lengths follow the same pattern, and one of under 46 draws leaves the scales alone.
+- During warm-up, an excessive fall in energy is reported but doesn't stop the trajectory, so that a distant start can come in. Warm-up's draws don't follow the target.
+- Each draw begins by evaluating the density at the chain's own point, and that call counts toward the limit. If the answer is no longer finite, the draw is divergent and the chain stays put.
+- A divergent draw gives the first trouble that its trajectory met.
+- Diagnostics need chains of equal length, with at least 4 draws. A chain of odd length loses its middle draw when it's split.
+- If nothing varies within any half of any chain, R-hat is infinite and the effective sample size is 0. That size is never more than n × log10(n) for n draws.
