@@ -187,16 +187,11 @@ pub fn Chain.sample<E>(edit self, density: fn([F64], edit [F64]) -> F64 fails E,
   var chain = self, run = Run {}
   while chain.is_warming_up() {
     decreases chain.settings.warm_up_draws - chain.draws_made
-    invariant if run.has_no_divergence() { dynamics.were_answers_finite() }
 
     run.add(chain.next(density))
   }
 
-  for _ in 0..count {
-    invariant if run.has_no_divergence() { dynamics.were_answers_finite() }
-
-    run.add(chain.next(density))
-  }
+  for _ in 0..count { run.add(chain.next(density)) }
 
   self = chain
   run

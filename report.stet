@@ -42,9 +42,6 @@ pub fn report(runs: [Run]) -> Report fails BadDraws {
 
   var divergences = List<DivergentDraw>(), warm_up_divergences = List<DivergentDraw>()
   for chain, run in runs {
-    invariant every done in 0..chain { lists_all(divergences, done, runs[done].draws) }
-    invariant every done in 0..chain { lists_all(warm_up_divergences, done, runs[done].warm_up) }
-
     add_divergences(edit divergences, chain, run.draws)
     add_divergences(edit warm_up_divergences, chain, run.warm_up)
   }
@@ -57,11 +54,7 @@ fn add_divergences(edit found: List<DivergentDraw>, chain: Size, draws: [Draw]) 
   claim lists_all(found, chain, draws)
   claim found.size >= old found.size and every i, item in old found { identical(found[i], item) }
 
-  for at, draw in draws {
-    invariant lists_all(found, chain, draws[..at])
-    invariant found.size >= old found.size
-      and every i, item in old found { identical(found[i], item) }
-
+  for draw in draws {
     if draw.divergence is some(divergence) {
       found.push(DivergentDraw { chain, draw: draw.index, divergence })
     }

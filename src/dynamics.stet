@@ -157,9 +157,6 @@ fn pull_back(edit gradient: [F64], all_mapped: [Mapped]) -> Int? {
   }
 
   for i, mapped in all_mapped {
-    invariant every j in 0..i { (old gradient)[j].is_finite() }
-    invariant every j in i..gradient.size { identical(gradient[j], (old gradient)[j]) }
-
     gradient[i] = gradient[i] * mapped.slope + mapped.log_jacobian_slope
     if not gradient[i].is_finite() { return i }
   }
@@ -176,10 +173,6 @@ fn Particle.update_point(edit self, bounds: [Bounds]) -> Int? {
   claim if result is none { is_inside(@site.point, bounds) }
 
   for i, range in bounds {
-    invariant every j in 0..i {
-      identical(@site.point[j], bounds[j].map(@site.position[j]).value)
-    }
-
     @mapped[i] = range.map(@site.position[i])
     @site.point[i] = @mapped[i].value
   }

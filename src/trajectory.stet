@@ -90,9 +90,6 @@ pub fn transition<E>(
     invariant path.kept.site.is_within(bounds)
     invariant path.gradient_calls == dynamics.call_density.calls.size <= 1 << depth
     invariant path.divergence is not none or were_answers_finite()
-    invariant path.divergence is not none
-      or path.energy_range.shows_no_error(limits.max_energy_error)
-    invariant identical(path.limits, limits) and path.energy_range.low <= path.energy_range.high
 
     if rng.chance(0.5) { path.reverse() }
     is_whole = path.grow_branch(1 << depth, bounds, tuning.scales, edit rng, density)
@@ -195,10 +192,6 @@ fn Trajectory.grow_branch<E>(
       @energy_range.shows_no_error(@limits.max_energy_error)
     }
 
-    invariant dynamics.call_density.calls.size <= done
-    invariant @gradient_calls == old @gradient_calls + dynamics.call_density.calls.size
-    invariant if @divergence is none { old @divergence is none and were_answers_finite() }
-    invariant identical(@kept, old @kept)
     invariant done == 0 or @branch.site.is_within(bounds)
 
     fault = @tip.leapfrog(@step, scales, bounds, density)

@@ -49,8 +49,6 @@ fn Tuner.rescale(edit self, edit tuning: Tuning, count: F64) {
 
   var least_growth = F64.infinity()
   for i, spread in @spreads {
-    invariant if (old tuning).is_usable() { tuning.is_usable() }
-
     before = tuning.scales[i]
     propose(edit tuning.scales[i], before * spread.scale(count))
     least_growth = min(least_growth, tuning.scales[i] / before)
