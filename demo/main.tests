@@ -1,4 +1,3 @@
-import arrays
 import system { FakeLog, FakeStdout }
 
 test "the gradient agrees with finite differences" {
@@ -13,7 +12,7 @@ test "the gradient agrees with finite differences" {
 }
 
 // The posterior's means, by the midpoint rule on a box that holds nearly all of it.
-fn means_on_a_grid() -> [F64; 4] {
+fn means_on_a_grid() -> List<F64> {
   cells = 24
   box = [(0.5, 3.8), (0.01, 0.12), (0.26, 0.5), (0.3, 2.7)]
   var sums = [0.0; 4], total = 0.0, point = [0.0; 4], unused = [0.0; 4]
@@ -27,7 +26,7 @@ fn means_on_a_grid() -> [F64; 4] {
     for i, value in point { sums[i] += weight * value }
   }
 
-  arrays.map(sums, sum => sum / total)
+  sums.map(sum => sum / total)
 }
 
 test "the fit agrees with numerical integration" {
