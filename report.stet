@@ -78,7 +78,14 @@ const min_effective_draws_per_chain = 100.0
 
 // Each sign of trouble, as a sentence. Having none doesn't prove that the chains converged.
 pub fn Report.warnings(self) -> List<Text> {
-  claim if result.is_empty() { @divergences.is_empty() and @depth_limit_hits == 0 }
+  // The thresholds are written out as the README gives them, so that a slip in a constant is
+  // caught.
+  claim result.is_empty()
+    == (@divergences.is_empty() and @depth_limit_hits == 0 and every summary in @parameters {
+      summary.r_hat <= 1.01
+        and summary.folded_r_hat <= 1.01
+        and summary.effective_sample_size >= 100.0 * F64(@chains)
+    })
 
   var warnings = List<Text>()
   if @divergences.first() is some(first) {
@@ -91,13 +98,14 @@ pub fn Report.warnings(self) -> List<Text> {
   }
 
   for index, summary in @parameters {
+    // These ask what's good and not what's bad, so that a NaN gets a warning too.
     r_hat = max(summary.r_hat, summary.folded_r_hat)
-    if r_hat > max_r_hat {
+    if not (r_hat <= max_r_hat) {
       warnings.push("Parameter {index} hasn't mixed: its R-hat is {r_hat.to_fixed(3)}.")
     }
 
     size = summary.effective_sample_size
-    if size < min_effective_draws_per_chain * F64(@chains) {
+    if not (size >= min_effective_draws_per_chain * F64(@chains)) {
       warnings.push("Parameter {index} has an effective sample size of only {size.to_fixed(0)}.")
     }
   }

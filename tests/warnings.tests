@@ -1,0 +1,102 @@
+// The warnings are how a user learns of poor mixing, so each threshold is tried from both sides.
+import nuts { Draw, Report, Run, Summary }
+import random
+
+// The warnings for a report whose second parameter has these diagnostics.
+fn warnings_for(chains: Size, r_hat: F64, folded_r_hat: F64, size: F64) -> List<Text> {
+  good = Summary {
+    mean: 0,
+    standard_deviation: 1,
+    standard_error: 0.01,
+    r_hat: 1,
+    folded_r_hat: 1,
+    effective_sample_size: 10_000,
+  }
+
+  parameters = [good, Summary { ..good, r_hat, folded_r_hat, effective_sample_size: size }, good]
+  Report {
+    chains,
+    parameters,
+    divergences: [],
+    warm_up_divergences: [],
+    depth_limit_hits: 0,
+  }.warnings()
+}
+
+test warnings_for {
+  4, 1.01, 1.01, 400 => []
+  4, 1.0101, 1, 400  => ["Parameter 1 hasn't mixed: its R-hat is 1.010."]
+  4, 1, 1.0101, 400  => ["Parameter 1 hasn't mixed: its R-hat is 1.010."]
+  4, 1.2, 1.3, 400   => ["Parameter 1 hasn't mixed: its R-hat is 1.300."]
+  4, 1.3, 1.2, 400   => ["Parameter 1 hasn't mixed: its R-hat is 1.300."]
+  4, 1, 1, 399       => ["Parameter 1 has an effective sample size of only 399."]
+  1, 1, 1, 100       => []
+  1, 1, 1, 99        => ["Parameter 1 has an effective sample size of only 99."]
+}
+
+test "a diagnostic that isn't a number doesn't pass for a good one" {
+  nan = F64.nan()
+  (r_hat, folded_r_hat, size) = each((nan, 1.0, 400.0), (1.0, nan, 400.0), (1.0, 1.0, nan))
+  expect warnings_for(4, r_hat, folded_r_hat, size).size == 1
+}
+
+// Chains of 1000 draws with a variance of 1, each correlated so with the one before.
+fn series(count: Size, correlation: F64 = 0) -> List<List<F64>> {
+  var rng = random.new(each(1, 2, 3))
+  List.filled_by(count, _ => {
+    var value = rng.normal()
+    List.filled_by(1000, _ => {
+      value = correlation * value + (1.0 - correlation * correlation).sqrt() * rng.normal()
+      value
+    })
+  })
+}
+
+fn draw_at(index: Size, point: [F64]) -> Draw {
+  Draw {
+    index,
+    is_warm_up: false,
+    point,
+    log_density: 0,
+    divergence: none,
+    hit_depth_limit: false,
+    gradient_calls: 2,
+    acceptance: 1,
+  }
+}
+
+// The report on chains whose one parameter took these values, with no other trouble.
+fn report_on(chains: [List<F64>]) -> Report {
+  nuts.report(chains.map(values => {
+    Run { draws: List.filled_by(values.size, index => draw_at(index, [values[index]])) }
+  }))
+}
+
+fn warns_of_r_hat(report: Report) -> Bool {
+  report.warnings().any(text => text.starts_with("Parameter 0 hasn't mixed"))
+}
+
+test "chains that mix well get no warning" {
+  expect report_on(series(each(1, 4, 32), each(0.0, 0.3))).warnings().is_empty()
+}
+
+test "a chain that's half a standard deviation off, or drifts by one, gets a warning" {
+  (offset, drift) = each((0.5, 0.0), (-0.5, 1.0))
+  var chains = series(if drift > 0.0 { 1 } else { 4 })
+  for i, edit value in chains[0] { value += offset + drift * F64(i) / 1000.0 }
+  expect warns_of_r_hat(report_on(chains))
+}
+
+test "a chain with the right center but half the spread gets a warning, from the folded R-hat" {
+  var chains = series(4)
+  for edit value in chains[2] { value /= 2.0 }
+  report = report_on(chains)
+  expect report.parameters[0].r_hat < 1.005 and warns_of_r_hat(report)
+}
+
+// Theory gives each chain 53 effective draws, so only a threshold that's for each chain sees this.
+test "chains that move slowly get a warning about their sample size" {
+  report = report_on(series(8, 0.9))
+  expect report.parameters[0].effective_sample_size > 200.0
+  expect report.warnings().any(text => text.starts_with("Parameter 0 has an effective sample size"))
+}
