@@ -22,3 +22,4 @@
 - A divergent draw gives the first trouble that its trajectory met.
 - Diagnostics need chains of equal length, with at least 4 draws. A chain of odd length loses its middle draw when it's split.
 - If nothing varies within any half of any chain, R-hat is infinite and the effective sample size is 0. That size is never more than n × log10(n) for n draws.
+- A chain is stuck if some parameter has one value throughout the first or the last half of its draws. Only a report tests for that. `summarize` doesn't, since a quantity such as a rare event may rightly be constant in one chain.

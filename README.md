@@ -38,7 +38,7 @@ It prints `The rate is about 0.15.` Write the density in the parameters' own uni
 | `chain.next(density)` | Makes one `Draw`, which may be part of warm-up. `run.add(draw)` puts it in the right list. |
 | `run.values(parameter)` | One parameter's draws after warm-up. |
 | `nuts.report(runs)` | Summarizes each parameter over all the chains, and lists each divergence with its chain, draw, cause and point. |
-| `report.warnings()` | Describes divergences after warm-up, draws that hit the depth limit, an R-hat over 1.01, and fewer than 100 effective draws for each chain. |
+| `report.warnings()` | Describes divergences after warm-up, draws that hit the depth limit, chains that are stuck, a split or folded R-hat over 1.01, and fewer than 100 effective draws for each chain. |
 | `nuts.summarize(chains)` | The mean, standard deviation, standard error, split R-hat, folded R-hat and effective sample size of any quantity. |
 
 | Setting | Default | What it does |

@@ -18,6 +18,8 @@ pub data Report {
   // A few of these are normal, since warm-up tries steps that are too large.
   warm_up_divergences: List<DivergentDraw>,
   depth_limit_hits: Size,  // After warm-up.
+  // The chains in which a parameter kept one value for the first or the last half of the draws.
+  stuck_chains: List<Size> = [],
 }
 
 // Takes one run from each chain. Warm-up draws count only for their divergences.
@@ -29,6 +31,13 @@ pub fn report(runs: [Run]) -> Report fails BadDraws {
     }
   }
 
+  // A parameter that never moves is noticed, however many other chains there are.
+  claim if succeeds {
+    every chain, run in runs {
+      if run.has_frozen_parameter() { result.stuck_chains.has(chain) }
+    }
+  }
+
   first_run = runs.first() else fail BadDraws.no_chains
   first = first_run.draws.first() else fail BadDraws.too_few_draws
   if runs.any(run => run.draws.any(draw => draw.point.size != first.point.size)) {
@@ -37,17 +46,54 @@ pub fn report(runs: [Run]) -> Report fails BadDraws {
 
   var parameters = List<Summary>()
   for index in 0..first.point.size {
+    invariant parameters.size == index
+    invariant index == 0 or every run in runs { run.draws.size >= 4 }
+
     parameters.push(summarize(runs.map(run => run.values(index))))
   }
 
   var divergences = List<DivergentDraw>(), warm_up_divergences = List<DivergentDraw>()
+  var stuck_chains = List<Size>()
   for chain, run in runs {
+    invariant every earlier in 0..chain {
+      if runs[earlier].has_frozen_parameter() { stuck_chains.has(earlier) }
+    }
+
+    if run.is_stuck() { stuck_chains.push(chain) }
     add_divergences(edit divergences, chain, run.draws)
     add_divergences(edit warm_up_divergences, chain, run.warm_up)
   }
 
   depth_limit_hits = runs.sum(run => run.draws.count(draw => draw.hit_depth_limit))
-  Report { chains: runs.size, parameters, divergences, warm_up_divergences, depth_limit_hits }
+  Report {
+    chains: runs.size,
+    parameters,
+    divergences,
+    warm_up_divergences,
+    depth_limit_hits,
+    stuck_chains,
+  }
+}
+
+// R-hat averages over the chains, so a few dozen good ones hide one that's stuck. `summarize` can't
+// make this test, since a quantity such as a rare event may rightly be constant in one chain.
+fn Run.is_stuck(self) -> Bool {
+  claim if @draws.size >= 2 and @has_frozen_parameter() { result }
+
+  half = @draws.size / 2
+  has_fixed_parameter(@draws[..half]) or has_fixed_parameter(@draws[@draws.size - half..])
+}
+
+fn has_fixed_parameter(draws: [Draw]) -> Bool {
+  first = draws.first() else return false
+  any index, value in first.point { draws.all(draw => draw.point[index] == value) }
+}
+
+// Whether some parameter has the same value in every draw.
+spec fn Run.has_frozen_parameter(self) -> Bool {
+  @draws.first() is some(first) and any index, value in first.point {
+    every draw in @draws { draw.point.get(index) == value }
+  }
 }
 
 fn add_divergences(edit found: List<DivergentDraw>, chain: Size, draws: [Draw]) {
@@ -78,14 +124,17 @@ const min_effective_draws_per_chain = 100.0
 
 // Each sign of trouble, as a sentence. Having none doesn't prove that the chains converged.
 pub fn Report.warnings(self) -> List<Text> {
-  // The thresholds are written out as the README gives them, so that a slip in a constant is
-  // caught.
-  claim result.is_empty()
-    == (@divergences.is_empty() and @depth_limit_hits == 0 and every summary in @parameters {
-      summary.r_hat <= 1.01
-        and summary.folded_r_hat <= 1.01
-        and summary.effective_sample_size >= 100.0 * F64(@chains)
-    })
+  // The thresholds are written out again, so that a slip in a constant is caught.
+  spec has_no_bad_draws =
+    @divergences.is_empty() and @depth_limit_hits == 0 and @stuck_chains.is_empty()
+
+  spec has_mixed = every summary in @parameters {
+    summary.r_hat <= 1.01
+      and summary.folded_r_hat <= 1.01
+      and summary.effective_sample_size >= 100.0 * F64(@chains)
+  }
+
+  claim result.is_empty() == (has_no_bad_draws and has_mixed)
 
   var warnings = List<Text>()
   if @divergences.first() is some(first) {
@@ -95,6 +144,10 @@ pub fn Report.warnings(self) -> List<Text> {
 
   if @depth_limit_hits > 0 {
     warnings.push("{@depth_limit_hits.with_noun("draw", "draws")} stopped at max_depth.")
+  }
+
+  for chain in @stuck_chains {
+    warnings.push("Chain {chain} is stuck: a parameter didn't move for half of its draws.")
   }
 
   for index, summary in @parameters {

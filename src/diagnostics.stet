@@ -31,6 +31,11 @@ BadDraws is Shown {
 }
 
 pub fn summarize(chains: [List<F64>]) -> Summary fails BadDraws {
+  claim succeeds
+    == (chains.size > 0 and every chain in chains {
+      chain.size == chains[0].size >= 4 and every value in chain { value.is_finite() }
+    })
+
   first = chains.first() else fail BadDraws.no_chains
   if chains.any(chain => chain.size != first.size) { fail BadDraws.unequal_lengths }
 

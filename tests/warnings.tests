@@ -100,3 +100,24 @@ test "chains that move slowly get a warning about their sample size" {
   expect report.parameters[0].effective_sample_size > 200.0
   expect report.warnings().any(text => text.starts_with("Parameter 0 has an effective sample size"))
 }
+
+// R-hat averages over the chains, so with 64 it passes one that's stuck near the mean.
+test "a stuck chain gets a warning, however many good ones there are" {
+  var chains = series(each(4, 64))
+  (from, to) = each((0, 1000), (0, 500), (500, 1000))
+  chains[2][from..to].fill(each(0.0, 0.5))
+  report = report_on(chains)
+  expect report.stuck_chains == [2]
+  expect report.warnings()[0] == "Chain 2 is stuck: a parameter didn't move for half of its draws."
+}
+
+test "a chain is stuck if any one parameter is, but not if it only pauses" {
+  var runs = List<Run>()
+  for values in series(3) {
+    runs.push(Run { draws: List.filled_by(1000, i => draw_at(i, [values[i], -values[i]])) })
+  }
+
+  for edit draw in runs[0].draws[1..999] { draw.point.fill(0.5) }
+  for edit draw in runs[1].draws { draw.point[1] = 0.5 }
+  expect nuts.report(runs).stuck_chains == [1]
+}
