@@ -31,6 +31,21 @@ pub fn report(runs: [Run]) -> Report fails BadDraws {
     }
   }
 
+  // It lists nothing else, and its counts are exact.
+  claim if succeeds {
+    result.chains == runs.size
+      and result.divergences.size == runs.sum(run => count_divergent(run.draws))
+      and result.warm_up_divergences.size == runs.sum(run => count_divergent(run.warm_up))
+      and result.depth_limit_hits == runs.sum(run => run.draws.count(draw => draw.hit_depth_limit))
+  }
+
+  // Runs that belong together are never refused.
+  claim if runs.first() is some(run) and run.draws.size >= 4 {
+    if (every other in runs { other.has_shape(run.draws.size, run.draws[0].point.size) }) {
+      succeeds
+    }
+  }
+
   // A parameter that never moves is noticed, however many other chains there are.
   claim if succeeds {
     every chain, run in runs {
@@ -98,12 +113,22 @@ spec fn Run.has_frozen_parameter(self) -> Bool {
 
 fn add_divergences(edit found: List<DivergentDraw>, chain: Size, draws: [Draw]) {
   claim lists_all(found, chain, draws)
-  claim found.size >= old found.size and every i, item in old found { identical(found[i], item) }
+  claim found.size == old found.size + count_divergent(draws)
+  claim every i, item in old found { identical(found[i], item) }
 
   for draw in draws {
     if draw.divergence is some(divergence) {
       found.push(DivergentDraw { chain, draw: draw.index, divergence })
     }
+  }
+}
+
+spec fn count_divergent(draws: [Draw]) -> Int { draws.count(draw => draw.divergence is not none) }
+
+// Whether there are this many draws after warm-up, each with this many finite values.
+spec fn Run.has_shape(self, draws: Int, parameters: Int) -> Bool {
+  @draws.size == draws and every draw in @draws {
+    draw.point.size == parameters and every value in draw.point { value.is_finite() }
   }
 }
 

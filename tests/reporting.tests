@@ -73,6 +73,26 @@ test "draws that stop at the depth limit are counted" {
     and report.warnings()[0] == "2,000 draws stopped at max_depth."
 }
 
+test "warm-up draws that stop at the depth limit aren't counted" {
+  runs = runs_from([0, 1], bowl, Settings { max_depth: 2 })
+  expect runs[0].warm_up.any(draw => draw.hit_depth_limit)
+  hits = (runs[0].draws + runs[1].draws).count(draw => draw.hit_depth_limit)
+  expect nuts.report(runs).depth_limit_hits == hits
+}
+
+test "each parameter is summarized from its own values in every chain" {
+  var runs = runs_from([0, 1, 2], bowl)
+  for edit run in runs {
+    for edit draw in run.draws { draw.point.push(draw.point[0].exp()) }
+  }
+
+  report = nuts.report(runs)
+  expect report.chains == 3 and report.parameters.size == 2
+  for index, summary in report.parameters {
+    expect summary == nuts.summarize(runs.map(run => run.draws.map(draw => draw.point[index])))
+  }
+}
+
 test "runs that don't belong together are refused" {
   expect nuts.report([]) fails :no_chains
   expect nuts.report([Run {}]) fails :too_few_draws
