@@ -77,12 +77,20 @@ pub data Run { warm_up: List<Draw> = [], draws: List<Draw> = [] }
 
 pub fn Run.add(edit self, take draw: Draw) {
   claim @has_no_divergence() == ((old self).has_no_divergence() and old draw.divergence is none)
+  claim identical(
+    @warm_up,
+    if old draw.is_warm_up { old @warm_up + [old draw] } else { old @warm_up },
+  )
+  claim identical(@draws, if old draw.is_warm_up { old @draws } else { old @draws + [old draw] })
 
   if draw.is_warm_up { @warm_up.push(draw) } else { @draws.push(draw) }
 }
 
 // Adds the draws that the same chain made next.
 pub fn Run.append(edit self, take later: Run) {
+  claim identical(@warm_up, old @warm_up + old later.warm_up)
+  claim identical(@draws, old @draws + old later.draws)
+
   @warm_up.append(later.warm_up)
   @draws.append(later.draws)
 }
@@ -90,6 +98,9 @@ pub fn Run.append(edit self, take later: Run) {
 // One parameter's value in each draw after warm-up.
 pub fn Run.values(self, parameter: Size) -> List<F64> {
   require every draw in @draws { parameter < draw.point.size }
+
+  claim result.size == @draws.size
+    and every i, draw in @draws { identical(result[i], draw.point[parameter]) }
 
   @draws.map(draw => draw.point[parameter])
 }

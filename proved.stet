@@ -1,7 +1,7 @@
 // A function that takes a closure is proved for the closures that the package gives it. These calls
 // give it one that can answer anything, or fail, so that the proofs cover every density.
 import random { Rng }
-import ./nuts { Chain, Draw, Parameter, Run, Settings }
+import ./nuts { Chain, DivergentDraw, Draw, Parameter, Report, Run, Settings }
 
 pub data Answer { log_density: F64, gradient: List<F64> }
 pub data OutOfAnswers {}
@@ -27,4 +27,29 @@ pub fn next(edit chain: Chain, edit answers: List<Answer>) -> Draw {
 
 pub fn sample(edit chain: Chain, count: Size, edit answers: List<Answer>) -> Run {
   chain.sample((_, edit gradient) => answer(edit answers, edit gradient), count)
+}
+
+// A report on a run that was put together from two parts lists the divergences of both.
+pub fn report_resumed(take runs: List<Run>, chain: Size, later: Run) -> Report {
+  require chain < runs.size
+
+  claim if succeeds {
+    are_reported(result, chain, old runs[chain]) and are_reported(result, chain, later)
+  }
+
+  runs[chain].append(later)
+  nuts.report(runs)
+}
+
+spec fn are_reported(report: Report, chain: Int, run: Run) -> Bool {
+  (every draw in run.warm_up { is_listed(report.warm_up_divergences, chain, draw) })
+    and every draw in run.draws { is_listed(report.divergences, chain, draw) }
+}
+
+spec fn is_listed(items: [DivergentDraw], chain: Int, draw: Draw) -> Bool {
+  draw.divergence is none or any item in items {
+    item.chain == chain
+      and item.draw == draw.index
+      and identical(some(item.divergence), draw.divergence)
+  }
 }

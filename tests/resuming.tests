@@ -52,6 +52,17 @@ test "a run can be split anywhere" (seed: u8, stop: u8, more: u8, format: Format
   expect bytes.encode(run) == bytes.encode(expected)
 }
 
+test "a report on a resumed run lists the divergences from before and after the stop" {
+  var chain = started(1), unbroken = started(1), run = Run {}
+  stop = each(100, 300)
+  for _ in 0..stop { run.add(chain.next(target)) }
+  run.append(chain.sample(target, 200 - run.draws.size))
+  report = nuts.report([run])
+  listed = report.warm_up_divergences + report.divergences
+  expect listed.any(item => item.draw < stop) and listed.any(item => item.draw >= stop)
+  expect report == nuts.report([unbroken.sample(target, 200)])
+}
+
 test "a run reads back as it was written" {
   var chain = started(1)
   run = chain.sample(target, 50)
