@@ -151,6 +151,13 @@ pub fn Chain.new<E>(
     }
   }
 
+  claim if succeeds {
+    result.draws_made == 0
+      and identical(result.settings, settings)
+      and result.tuning.step_size == settings.step_size
+      and every i, parameter in parameters { result.tuning.scales[i] == parameter.scale }
+  }
+
   claim before dynamics.call_density(point) {
     point.size == parameters.size
       and every i, parameter in parameters { parameter.low < point[i] < parameter.high }
@@ -216,6 +223,18 @@ pub fn Chain.next<E>(edit self, density: fn([F64], edit [F64]) -> F64 fails E) -
     @draws_made == old @draws_made + 1 and result.is_warm_up == (old self).is_warming_up()
   }
 
+  // The transition starts where the chain is, and uses its tuning and its settings.
+  claim before trajectory.transition(start, bounds, tuning, limits) {
+    identical(start.site.position, old @position)
+      and identical(bounds, old @bounds)
+      and identical(tuning, old @tuning)
+      and limits.max_depth == old @settings.max_depth
+      and limits.max_energy_error == old @settings.max_energy_error
+      and limits.follows_falls == (old self).is_warming_up()
+  }
+
+  claim if succeeds { result.index == old @draws_made }
+  claim if succeeds { dynamics.was_answered(result.point, result.log_density) }
   claim if succeeds { is_inside(result.point, @bounds) }
   claim before dynamics.call_density(point) { is_inside(point, old @bounds) }
   claim dynamics.call_density.calls.size <= 1 << old @settings.max_depth

@@ -30,6 +30,60 @@ test "a chain needs a parameter, and a finite density at its start" {
   expect "{problem}" == "at the starting point, the log density wasn't finite"
 }
 
+const mixed: List<Parameter> = [
+  Parameter { start: 0.3, scale: 0.5 },
+  Parameter { start: 1.2, low: 0.5, scale: 2 },
+  Parameter { start: -0.7, high: 1, scale: 0.25 },
+  Parameter { start: 1.5, low: -1, high: 2, scale: 3 },
+]
+
+test "a chain starts at its parameters' starts, with their scales and the given step size" {
+  var asked = List<List<F64>>()
+  var chain = Chain.new(mixed, bowl, random.new(1), Settings { step_size: 0.125 })
+  expect chain.tuning == Tuning { step_size: 0.125, scales: [0.5, 2, 0.25, 3] }
+
+  _ = chain.next((point, edit gradient) => {
+    asked.push(point)
+    bowl(point, edit gradient)
+  })
+
+  for i, parameter in mixed { expect (asked[0][i] - parameter.start).abs() < 1e-14 }
+}
+
+// Scaling by a power of two is exact, so the two chains agree to the bit.
+test "a chain with the right scales draws as it would if every deviation were 1" {
+  deviations = [1024.0, 1.0 / 256.0]
+  settings = Settings { warm_up_draws: each(0, 100), step_size: 0.5 }
+  var plain = Chain.new(List.filled(2, Parameter { start: 0 }), bowl, random.new(1), settings)
+  parameters = deviations.map(scale => Parameter { start: 0, scale })
+  var chain = Chain.new(parameters, bowl, random.new(1), settings)
+  run = chain.sample((point, edit gradient) => {
+    log_density = bowl([point[0] / deviations[0], point[1] / deviations[1]], edit gradient)
+    for i, deviation in deviations { gradient[i] /= deviation }
+    log_density
+  }, 50)
+
+  expected = plain.sample(bowl, 50)
+  for i, deviation in deviations {
+    expect run.values(i) == expected.values(i).map(value => value * deviation)
+  }
+}
+
+test "a draw has the log density of its own point, with no Jacobian, and the next one starts there" {
+  var chain = Chain.new(mixed, bowl, random.new(1), Settings { warm_up_draws: 50 })
+  var previous = chain.next(bowl), unused = [0.0; 4]
+  for _ in 0..100 {
+    var asked = List<List<F64>>()
+    draw = chain.next((point, edit gradient) => {
+      asked.push(point)
+      bowl(point, edit gradient)
+    })
+
+    expect draw.log_density == bowl(draw.point, edit unused) and asked[0] == previous.point
+    previous = draw
+  }
+}
+
 data Canceled {}
 
 test "a density that fails partway through a draw leaves the chain as it was" {

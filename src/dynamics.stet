@@ -39,6 +39,13 @@ pub spec fn were_answers_finite() -> Bool {
   }
 }
 
+// Whether the density has been asked about this point, and returned this.
+pub spec fn was_answered(point: [F64], log_density: F64) -> Bool {
+  any call_density(asked) returned answer {
+    identical(asked, point) and identical(answer, log_density)
+  }
+}
+
 // Whether every energy that has been worked out so far is in this range.
 pub spec fn were_energies_within(low: F64, high: F64) -> Bool {
   every Particle.total_energy returned energy { low <= energy <= high }
@@ -55,6 +62,8 @@ pub data Site {
 pub spec fn Site.is_within(self, bounds: [Bounds]) -> Bool {
   is_inside(@point, bounds) and maps_inside(@position, bounds)
 }
+
+pub spec fn Site.was_answered(self) -> Bool { was_answered(@point, @log_density) }
 
 // The momentum is in units of each parameter's scale, so it's drawn from a standard normal.
 pub data Particle { site: Site, momentum: List<F64>, energy: F64, mapped: List<Mapped> }
@@ -83,6 +92,7 @@ pub fn Particle.evaluate<E>(
 
   claim call_density.calls.size <= 1
   claim if succeeds { call_density.calls.size == calls_made(result) }
+  claim if succeeds and maps_inside(@site.position, bounds) { @site.was_answered() }
   claim if succeeds and result is none { were_answers_finite() }
   claim if succeeds and result is none {
     @energy.is_finite() and were_energies_within(@energy, @energy)
@@ -102,6 +112,7 @@ pub fn Particle.leapfrog<E>(
   require @site.position.size == bounds.size, @site.point.size == bounds.size
 
   claim if succeeds and result is none { @site.is_within(bounds) and were_answers_finite() }
+  claim if succeeds and result is none { @site.was_answered() }
   claim if succeeds and result is none {
     @energy.is_finite() and were_energies_within(@energy, @energy)
   }
@@ -137,6 +148,7 @@ fn Particle.update_site<E>(
   claim before call_density(point) { is_inside(point, bounds) }
   claim call_density.calls.size <= 1
   claim if succeeds { call_density.calls.size == calls_made(result) }
+  claim if succeeds and maps_inside(@site.position, bounds) { @site.was_answered() }
   claim if succeeds and result is none { were_answers_finite() }
 
   if @update_point(bounds) is some(index) { return :unrepresentable(index) }

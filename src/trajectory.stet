@@ -65,7 +65,7 @@ pub fn transition<E>(
   require limits.max_energy_error >= 0.0
 
   claim if succeeds and maps_inside(old start.site.position, bounds) {
-    result.site.is_within(bounds)
+    result.site.is_within(bounds) and result.site.was_answered()
   }
 
   claim before dynamics.call_density(point) { is_inside(point, bounds) }
@@ -87,7 +87,7 @@ pub fn transition<E>(
   }
 
   for depth in 0..limits.max_depth {
-    invariant path.kept.site.is_within(bounds)
+    invariant path.kept.site.is_within(bounds) and path.kept.site.was_answered()
     invariant path.gradient_calls == dynamics.call_density.calls.size <= 1 << depth
     invariant path.divergence is not none or were_answers_finite()
 
@@ -170,7 +170,10 @@ fn Trajectory.grow_branch<E>(
   require @energy_range.low <= @energy_range.high
 
   claim identical(@kept, old @kept)
-  claim if succeeds and result and size > 0 { @branch.site.is_within(bounds) }
+  claim if succeeds and result and size > 0 {
+    @branch.site.is_within(bounds) and @branch.site.was_answered()
+  }
+
   claim before dynamics.call_density(point) { is_inside(point, bounds) }
   claim dynamics.call_density.calls.size <= max(size, 0)
   claim if succeeds {
@@ -192,7 +195,7 @@ fn Trajectory.grow_branch<E>(
       @energy_range.shows_no_error(@limits.max_energy_error)
     }
 
-    invariant done == 0 or @branch.site.is_within(bounds)
+    invariant done == 0 or (@branch.site.is_within(bounds) and @branch.site.was_answered())
 
     fault = @tip.leapfrog(@step, scales, bounds, density)
     @steps += 1
