@@ -233,7 +233,17 @@ pub fn Chain.next<E>(edit self, density: fn([F64], edit [F64]) -> F64 fails E) -
       and limits.follows_falls == (old self).is_warming_up()
   }
 
-  claim if succeeds { result.index == old @draws_made }
+  // There's one transition, and the draw passes on what it found.
+  claim trajectory.transition.calls.size <= 1
+  claim if succeeds {
+    result.index == old @draws_made and any trajectory.transition returned moved {
+      identical(@position, moved.site.position)
+        and identical(result.point, moved.site.point)
+        and identical(result.divergence, moved.divergence)
+        and result.hit_depth_limit == moved.hit_depth_limit
+    }
+  }
+
   claim if succeeds { dynamics.was_answered(result.point, result.log_density) }
   claim if succeeds { is_inside(result.point, @bounds) }
   claim before dynamics.call_density(point) { is_inside(point, old @bounds) }

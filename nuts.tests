@@ -84,6 +84,26 @@ test "a draw has the log density of its own point, with no Jacobian, and the nex
   }
 }
 
+test "a divergence gives its point in the parameters' own units" {
+  var chain = Chain.new(mixed, bowl, random.new(1)), asked = List<List<F64>>()
+  draw = chain.next((point, edit gradient) => {
+    asked.push(point)
+    if asked.size == 2 { F64.nan() } else { bowl(point, edit gradient) }
+  })
+
+  expect draw.divergence == Divergence { cause: :non_finite_density, point: asked[1] }
+}
+
+// The gradient is flat, so the one step changes the energy by exactly the drop.
+test "a draw diverges just past the limit in its settings, and has its step's acceptance" {
+  (drop, diverges) = each((-2.0, false), (2.0, false), (-2.5, true), (2.5, true))
+  settings = Settings { warm_up_draws: 0, max_depth: 1, max_energy_error: 2.001 }
+  var chain = Chain.new([Parameter { start: 0 }], bowl, random.new(1), settings)
+  draw = chain.next((point, edit _gradient) => if point[0] == 0.0 { 0.0 } else { -drop })
+  expect (draw.divergence is not none) == diverges
+  expect (draw.acceptance - min(1.0, (-drop).exp())).abs() < 1e-12
+}
+
 data Canceled {}
 
 test "a density that fails partway through a draw leaves the chain as it was" {

@@ -13,10 +13,11 @@ fn launch(
   step_size: F64,
   max_depth: Depth,
   density: fn([F64], edit [F64]) -> F64,
+  follows_falls: Bool = false,
 ) -> Transition {
   var rng = random.new(seed), calls = 0
   tuning = Tuning { step_size, scales: [1] }
-  limits = Limits { max_depth, max_energy_error: 1000 }
+  limits = Limits { max_depth, max_energy_error: 1000, follows_falls }
   moved = transition(
     Particle.new([0], [1]),
     free,
@@ -61,6 +62,32 @@ test "a non-finite density is reported where it was met, and never chosen" (seed
     and found.point[0].abs() == 3.0
 
   expect moved.site.point[0].abs() <= 2.0 and not moved.hit_depth_limit
+}
+
+test "a fall in energy stops a trajectory, except in warm-up, and is reported either way" (
+  seed: u8,
+) {
+  follows_falls = each(false, true)
+  moved = launch(
+    seed,
+    1,
+    5,
+    (point, edit _gradient) => if point[0] == 0.0 { 0.0 } else { 2000.0 },
+    follows_falls,
+  )
+  expect moved.divergence?.cause == :energy_error(2000) and moved.site.point[0] != 0.0
+  expect moved.gradient_calls == if follows_falls { 32 } else { 2 }
+}
+
+test "a trajectory that meets trouble twice reports the first" (seed: u8) {
+  moved = launch(seed, 1, 5, (point, edit _gradient) => {
+    if point[0].abs() > 2.5 { F64.nan() } else { 2000.0 * point[0].abs() }
+  }, follows_falls: true)
+
+  expect not moved.hit_depth_limit and moved.gradient_calls > 2
+  expect moved.divergence is some(found)
+    and found.cause == :energy_error(2000)
+    and found.point[0].abs() == 1.0
 }
 
 test "a position that overflows is reported" (seed: u8) {
