@@ -70,6 +70,26 @@ test "a run reads back as it was written" {
   expect json.decode<Run>(json.encode(run)) == run
 }
 
+// The first release saved these 70 draws into `started(1)`'s warm-up. Don't make them again.
+const golden_json: [u8] = embed "golden/chain.json"
+const golden_bytes: [u8] = embed "golden/chain.bin"
+
+test "a chain that the first release saved is read, written and resumed as it was then" {
+  var chain = match each(Format.all) {
+    :binary => bytes.try_decode<Chain>(golden_bytes) else panic("it didn't read back")
+    :text => json.decode<Chain>(golden_json)
+  }
+
+  expect bytes.encode(chain) == golden_bytes and json.encode(chain).bytes == golden_json
+
+  // The last digits of a normal random number may change between releases of Stet.
+  for _ in 0..2 { _ = chain.next(target) }
+  point = chain.next(target).point
+  for i, value in [1.8923487432299049, 0.2960952089452682, 0.9678855839716415] {
+    expect (point[i] - value).abs() < 1e-9
+  }
+}
+
 test "a saved chain that makes no sense is refused" {
   saved = json.encode(started(1))
   (sound, broken) = each(
@@ -80,6 +100,7 @@ test "a saved chain that makes no sense is refused" {
     (`"position":[0,0,0]`, `"position":[0,0,99]`),
     (`"max_depth":10`, `"max_depth":63`),
     (`"spreads":[`, `"spreads":[{},`),
+    (json.encode(random.new(1).stand_in()), "[0,0,0,0]"),
   )
 
   expect saved.contains(sound)
