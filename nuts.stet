@@ -113,6 +113,10 @@ spec fn Run.has_no_divergence(self) -> Bool {
 pub Draw is Bytes, Json { is_saved = true }
 pub Run is Bytes, Json { is_saved = true }
 
+// An Rng is saved as these words, and isn't read back if they're all 0. No real one is, but its
+// type doesn't say so. This one does, which is why every Chain can be proved to read back.
+type RngState = (u64, u64, u64, u64) where it != (0, 0, 0, 0)
+
 // Everything that a chain's next draw depends on, apart from the density. To stop one, encode it as
 // bytes or JSON. To resume it, decode that and carry on with the same density.
 pub type Chain {
@@ -121,7 +125,7 @@ pub type Chain {
   pub readonly draws_made: Size,
   bounds: List<Bounds>,
   position: List<F64>,
-  rng: Rng,
+  rng: RngState,
   tuner: Tuner,
 }
   claim @tuning.scales.size == @bounds.size, "must have a scale for each parameter"
@@ -153,6 +157,7 @@ pub fn Chain.new<E>(
 
   claim if succeeds {
     result.draws_made == 0
+      and result.rng == (old rng).stand_in()
       and identical(result.settings, settings)
       and result.tuning.step_size == settings.step_size
       and every i, parameter in parameters { result.tuning.scales[i] == parameter.scale }
@@ -176,7 +181,15 @@ pub fn Chain.new<E>(
 
   scales: List<F64> = parameters.map(parameter => parameter.scale)
   tuning = Tuning { step_size: settings.step_size, scales }
-  Chain { settings, tuning, draws_made: 0, bounds, position, rng, tuner: Tuner.new(tuning) }
+  Chain {
+    settings,
+    tuning,
+    draws_made: 0,
+    bounds,
+    position,
+    rng: rng.stand_in(),
+    tuner: Tuner.new(tuning),
+  }
 }
 
 pub fn Chain.is_warming_up(self) -> Bool {
@@ -256,7 +269,8 @@ pub fn Chain.next<E>(edit self, density: fn([F64], edit [F64]) -> F64 fails E) -
     }
   }
 
-  var rng = @rng, momentum = List.filled(@position.size, 0.0)
+  var rng = Rng.from_stand_in(@rng) else panic("only a state of zeros is refused")
+  var momentum = List.filled(@position.size, 0.0)
   for edit part in momentum { part = rng.normal() }
   start = Particle.new(@position, momentum)
   moved = trajectory.transition(start, @bounds, @tuning, @limits(), edit rng, density)
@@ -267,7 +281,7 @@ pub fn Chain.next<E>(edit self, density: fn([F64], edit [F64]) -> F64 fails E) -
     @tuner.learn(index, @settings.warm_up_draws, @settings.target_acceptance, moved, edit @tuning)
   }
 
-  @rng = rng
+  @rng = rng.stand_in()
   @position = moved.site.position
   @draws_made += 1
   Draw {

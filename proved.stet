@@ -1,5 +1,7 @@
 // A function that takes a closure is proved for the closures that the package gives it. These calls
 // give it one that can answer anything, or fail, so that the proofs cover every density.
+import bytes
+import json
 import random { Rng }
 import ./nuts { Chain, DivergentDraw, Draw, Parameter, Report, Run, Settings }
 
@@ -52,4 +54,14 @@ spec fn is_listed(items: [DivergentDraw], chain: Int, draw: Draw) -> Bool {
       and item.draw == draw.index
       and identical(some(item.divergence), draw.divergence)
   }
+}
+
+pub proof fn chain_reads_back(chain: Chain) {
+  claim identical(bytes.try_decode<Chain>(bytes.encode(chain)), some(chain))
+  claim identical(json.try_decode<Chain>(json.encode(chain)), some(chain))
+}
+
+pub proof fn run_reads_back(run: Run) {
+  claim identical(bytes.try_decode<Run>(bytes.encode(run)), some(run))
+  claim identical(json.try_decode<Run>(json.encode(run)), some(run))
 }
