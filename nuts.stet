@@ -215,14 +215,33 @@ pub fn Chain.sample<E>(edit self, density: fn([F64], edit [F64]) -> F64 fails E,
   claim before dynamics.call_density(point) { is_inside(point, old @bounds) }
   claim if succeeds and result.has_no_divergence() { dynamics.were_answers_finite() }
 
+  // It makes the draws that calls of `next` would, and leaves the chain where they would.
+  claim if succeeds { result.warm_up.size == (old self).warm_up_left() }
+  claim if succeeds {
+    if (old self).after(result.warm_up.size + count, density) is some(progress) {
+      progress.matches(self, result)
+    }
+  }
+
   var chain = self, run = Run {}
   while chain.is_warming_up() {
     decreases chain.settings.warm_up_draws - chain.draws_made
+    invariant run.draws.is_empty() and run.warm_up.size + chain.warm_up_left() == @warm_up_left()
+    invariant if @after(run.warm_up.size, density) is some(progress) {
+      progress.matches(chain, run)
+    }
 
     run.add(chain.next(density))
   }
 
-  for _ in 0..count { run.add(chain.next(density)) }
+  for done in 0..count {
+    invariant run.draws.size == done and not chain.is_warming_up()
+    invariant if @after(run.warm_up.size + done, density) is some(progress) {
+      progress.matches(chain, run)
+    }
+
+    run.add(chain.next(density))
+  }
 
   self = chain
   run
@@ -302,4 +321,35 @@ fn Chain.limits(self) -> Limits {
     max_energy_error: @settings.max_energy_error,
     follows_falls: @is_warming_up(),
   }
+}
+
+pub spec fn Chain.warm_up_left(self) -> Int { max(@settings.warm_up_draws - @draws_made, 0) }
+
+pub spec data Progress { chain: Chain, warm_up: List<Draw>, draws: List<Draw> }
+
+pub spec fn Progress.matches(self, chain: Chain, run: Run) -> Bool {
+  identical(@chain, chain) and identical(@warm_up, run.warm_up) and identical(@draws, run.draws)
+}
+
+// What this many calls of `next` give, unless one of them fails.
+pub spec fn Chain.after<E>(
+  self,
+  count: Int,
+  density: fn([F64], edit [F64]) -> F64 fails E,
+) -> Progress? {
+  if count <= 0 { return Progress { chain: self, warm_up: [], draws: [] } }
+  before = try @after(count - 1, density)
+  (chain, draw) = try before.chain.stepped(density)
+  if draw.is_warm_up {
+    Progress { ..before, chain, warm_up: before.warm_up + [draw] }
+  } else {
+    Progress { ..before, chain, draws: before.draws + [draw] }
+  }
+}
+
+// A claim can't call `next`, which edits its chain, so it calls this.
+fn Chain.stepped<E>(self, density: fn([F64], edit [F64]) -> F64 fails E) -> (Chain, Draw)? {
+  var chain = self
+  draw = chain.next(density) catch _ { return none }
+  (chain, draw)
 }

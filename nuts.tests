@@ -166,6 +166,21 @@ test "sampling finishes the warm-up first, and the tuning is frozen from then on
   expect second.draws.map(draw => draw.index) == List.filled_by(100, i => warm_up_draws + i)
 }
 
+test "sampling makes the draws that calls of next would, from any point in the warm-up" {
+  var chain = Chain.new(mixed, bowl, random.new(1), Settings { warm_up_draws: 60 })
+  for _ in 0..each(0, 30, 59, 60, 70) { _ = chain.next(bowl) }
+  var singly = copy chain
+  run = chain.sample(bowl, each(0, 1, 20))
+  for draw in run.warm_up + run.draws {
+    // The claims about resuming would say nothing if `stepped` gave none.
+    stepped = singly.stepped(bowl)
+    expect singly.next(bowl) == draw
+    expect stepped == (singly, draw)
+  }
+
+  expect singly == chain
+}
+
 test "a density that fails partway through a run loses no draws" {
   var chain = Chain.new([Parameter { start: 1 }], bowl, random.new(1)), calls = 0
   var unbroken = copy chain

@@ -31,6 +31,22 @@ pub fn sample(edit chain: Chain, count: Size, edit answers: List<Answer>) -> Run
   chain.sample((_, edit gradient) => answer(edit answers, edit gradient), count)
 }
 
+// Claims that compare two runs need a density that gives the same answer whenever it's asked about
+// the same point. A run only meets so many points, so a table can stand for any such density.
+pub data Row { point: List<F64>, answer: Answer }
+
+fn look_up(rows: [Row], point: [F64], edit gradient: [F64]) -> F64 {
+  bits = point.map(value => value.bits())
+  row = rows.first_where(row => row.point.map(value => value.bits()) == bits)
+    else fail OutOfAnswers {}
+  gradient.copy_from(row.answer.gradient)
+  row.answer.log_density
+}
+
+pub fn sample_table(edit chain: Chain, count: Size, rows: [Row]) -> Run {
+  chain.sample((point, edit gradient) => look_up(rows, point, edit gradient), count)
+}
+
 // A report on a run that was put together from two parts lists the divergences of both.
 pub fn report_resumed(take runs: List<Run>, chain: Size, later: Run) -> Report {
   require chain < runs.size
