@@ -81,3 +81,87 @@ pub proof fn run_reads_back(run: Run) {
   claim identical(bytes.try_decode<Run>(bytes.encode(run)), some(run))
   claim identical(json.try_decode<Run>(json.encode(run)), some(run))
 }
+
+pub type Format = binary | text
+
+fn Format.reload(self, chain: Chain) -> Chain? {
+  claim identical(result, some(chain))
+
+  match self {
+    :binary => bytes.try_decode<Chain>(bytes.encode(chain))
+    :text => json.try_decode<Chain>(json.encode(chain))
+  }
+}
+
+pub data Outcome { chain: Chain, run: Run }
+
+// Stops a chain after any draw, saves it, reads it back and resumes it, and also runs it unbroken.
+fn resumed_and_unbroken<E>(
+  chain: Chain,
+  stop: Size,
+  more: Size,
+  format: Format,
+  density: fn([F64], edit [F64]) -> F64 fails E,
+) -> (Outcome, Outcome) fails E {
+  // The runs are the same, and so are the chains, which can therefore be stopped again and again.
+  // The condition only says that those calls of `next` return.
+  claim if succeeds {
+    spec run = result.0.run
+    if chain.after(run.warm_up.size + run.draws.size, density) is not none {
+      identical(result.0, result.1)
+    }
+  }
+
+  var stopped = chain, run = Run {}
+  for done in 0..stop {
+    invariant run.warm_up.size + run.draws.size == done
+    invariant run.warm_up.size + stopped.warm_up_left() == chain.warm_up_left()
+    invariant if chain.after(done, density) is some(progress) { progress.matches(stopped, run) }
+
+    run.add(stopped.next(density))
+  }
+
+  var resumed = format.reload(stopped) else panic("every chain reads back")
+  later = resumed.sample(density, more)
+  proof calls_add_up(chain, stop, later.warm_up.size + more, density)
+  run.append(later)
+
+  var unbroken = chain
+  unbroken_run = unbroken.sample(density, run.draws.size)
+  (Outcome { chain: resumed, run }, Outcome { chain: unbroken, run: unbroken_run })
+}
+
+pub fn resume_table(
+  chain: Chain,
+  stop: Size,
+  more: Size,
+  format: Format,
+  rows: [Row],
+) -> (Outcome, Outcome) {
+  resumed_and_unbroken(
+    chain,
+    stop,
+    more,
+    format,
+    (point, edit gradient) => look_up(rows, point, edit gradient),
+  )
+}
+
+proof fn calls_add_up<E>(
+  chain: Chain,
+  first: Int,
+  second: Int,
+  density: fn([F64], edit [F64]) -> F64 fails E,
+) {
+  require first >= 0, second >= 0
+
+  claim if chain.after(first + second, density) is some(whole) {
+    chain.after(first, density) is some(early)
+      and early.chain.after(second, density) is some(late)
+      and identical(whole.chain, late.chain)
+      and identical(whole.warm_up, early.warm_up + late.warm_up)
+      and identical(whole.draws, early.draws + late.draws)
+  }
+
+  if second > 0 { calls_add_up(chain, first, second - 1, density) }
+}

@@ -1,0 +1,22 @@
+import random
+
+fn bowl(x: [F64], edit gradient: [F64]) -> F64 {
+  gradient[0] = -x[0]
+  -x[0] * x[0] / 2.0
+}
+
+// The claims about resuming only cover calls that succeed, so this shows that a real one does.
+test "a table of a density's answers can stand in for it, through a stop" {
+  start = [Parameter { start: 1, low: -1 }]
+  chain = Chain.new(start, bowl, random.new(1), Settings { warm_up_draws: 10 })
+  var recorded = copy chain, rows = List<Row>()
+  run = recorded.sample((point, edit gradient) => {
+    log_density = bowl(point, edit gradient)
+    rows.push(Row { point, answer: Answer { log_density, gradient } })
+    log_density
+  }, 5)
+
+  (stop, more) = each((0, 5), (4, 5), (10, 5), (13, 2))
+  (resumed, unbroken) = resume_table(chain, stop, more, each(Format.all), rows)
+  expect resumed == Outcome { chain: recorded, run } and unbroken == resumed
+}
