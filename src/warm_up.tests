@@ -27,3 +27,11 @@ test "windows are never short, don't overlap, and leave draws to fit the step si
     }
   }
 }
+
+// The draws are 1, 3, 5 and 7, which have a variance of 5.
+test "a scale is the geometric mean of two estimates, or the draws' deviation if the target is flat" {
+  (gradient, expected) = each((0.0, 5.0.sqrt()), (0.5, (5.0.sqrt() / 0.5).sqrt()))
+  var spread = Spread {}
+  for i in 0..4 { spread.add(F64(2 * i + 1), gradient, F64(i + 1)) }
+  expect (spread.scale(4) - expected).abs() < 1e-14
+}
