@@ -23,3 +23,4 @@
 - Diagnostics need chains of equal length, with at least 4 draws. A chain of odd length loses its middle draw when it's split.
 - If nothing varies within any half of any chain, R-hat is infinite and the effective sample size is 0. That size is never more than n × log10(n) for n draws.
 - A chain is stuck if some parameter has one value throughout the first or the last half of its draws. Only a report tests for that. `summarize` doesn't, since a quantity such as a rare event may rightly be constant in one chain.
+- A value is only as precise as its distance from its bound, or from the middle of two. So leave out a bound that you don't have: one such as -1e30 rounds away every value of ordinary size, the start included, and the report then warns that the parameter hasn't mixed.

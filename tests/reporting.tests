@@ -39,6 +39,18 @@ test "chains in two distant modes are exposed" {
   expect warnings.has("Parameter 0 has an effective sample size of only 2.")
 }
 
+test "a bound so distant that it rounds the parameter away gets a warning" {
+  parameter = each(
+    Parameter { start: 0.125, low: -1e15 },
+    Parameter { start: 0.125, low: -1e30 },
+    Parameter { start: 0.125, low: -1e30, high: 2e30 },
+  )
+
+  var chain =
+    Chain.new([parameter], bowl, random.new(1), Settings { warm_up_draws: 100, max_depth: 5 })
+  expect nuts.report([chain.sample(bowl, 1000)]).warnings().any(text => text.contains("R-hat"))
+}
+
 test "the report lists a divergence for each time that the density wasn't finite" {
   var faults = List<F64>()
   runs = runs_from(
