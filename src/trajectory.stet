@@ -89,6 +89,8 @@ pub fn transition<E>(
   for depth in 0..limits.max_depth {
     invariant path.kept.site.is_within(bounds) and path.kept.site.was_answered()
     invariant path.gradient_calls == dynamics.call_density.calls.size <= 1 << depth
+
+    // A non-finite answer is never left unreported.
     invariant path.divergence is not none or were_answers_finite()
 
     if rng.chance(0.5) { path.reverse() }
@@ -191,10 +193,13 @@ fn Trajectory.grow_branch<E>(
     invariant @energy_range.low <= old @energy_range.low
       and old @energy_range.high <= @energy_range.high
     invariant if @divergence is none { were_energies_within(@energy_range.low, @energy_range.high) }
+
+    // The range is tested each time that it widens.
     invariant if @divergence is none and done > 0 {
       @energy_range.shows_no_error(@limits.max_energy_error)
     }
 
+    // The first step replaces the previous branch's site, and only a sound state is ever chosen.
     invariant done == 0 or (@branch.site.is_within(bounds) and @branch.site.was_answered())
 
     fault = @tip.leapfrog(@step, scales, bounds, density)
