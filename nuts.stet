@@ -268,8 +268,9 @@ pub fn Chain.next<E>(edit self, density: fn([F64], edit [F64]) -> F64 fails E) -
   // There's one transition, and the draw passes on what it found.
   claim trajectory.transition.calls.size <= 1
   claim if succeeds {
-    result.index == old @draws_made and any trajectory.transition returned moved {
+    result.index == old @draws_made and any trajectory.transition(rng: advanced) returned moved {
       identical(@position, moved.site.position)
+        and @rng == advanced.stand_in()
         and identical(result.point, moved.site.point)
         and identical(result.divergence, moved.divergence)
         and result.hit_depth_limit == moved.hit_depth_limit
