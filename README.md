@@ -37,7 +37,7 @@ It prints `The rate is about 0.15.` Write the density in the parameters' own uni
 | `chain.sample(density, count)` | Finishes any warm-up, makes `count` draws, and returns a `Run` with `warm_up` and `draws`. |
 | `chain.next(density)` | Makes one `Draw`, which may be part of warm-up. `run.add(draw)` puts it in the right list. |
 | `run.values(parameter)` | One parameter's draws after warm-up. |
-| `nuts.report(runs)` | Summarizes each parameter over all the chains, and lists each divergence with its chain, draw, cause and point. |
+| `nuts.report(runs)` | Summarizes each parameter over all the chains, lists each divergence with its chain, draw, cause and point, and names any chain that's stuck. |
 | `report.warnings()` | Describes divergences after warm-up, draws that hit the depth limit, chains that are stuck, a split or folded R-hat over 1.01, and fewer than 100 effective draws for each chain. |
 | `nuts.summarize(chains)` | The mean, standard deviation, standard error, split R-hat, folded R-hat and effective sample size of any quantity. |
 
@@ -49,7 +49,7 @@ It prints `The rate is about 0.15.` Write the density in the parameters' own uni
 | `max_energy_error` | 1000 | A trajectory diverges if its energies are further apart than this. |
 | `step_size` | 1 | Where tuning starts. Each `Parameter` has a starting `scale` too. |
 
-The diagnostics can expose poor mixing, but never prove convergence. Run several chains from different starts. Divergences after warm-up mean that the chain may be missing part of the distribution, and dropping those draws doesn't mend that.
+The diagnostics can expose poor mixing, but never prove convergence. Run several chains from different starts. R-hat averages over them, so dozens of good chains can hide one that's only a little off. Divergences after warm-up mean that the chain may be missing part of the distribution, and dropping those draws doesn't mend that.
 
 ## Stopping and resuming
 A `Chain` holds its random stream and the state of its warm-up, and can be saved as bytes or JSON after any draw. So can a `Run`. With `import bytes`:
@@ -63,18 +63,36 @@ run.append(resumed.sample(density, 500))
 With the same density and the same release of Stet, those are exactly the draws that an unbroken chain would have made. A density may also fail, say to cancel a run. Its failure comes out of `sample` or `next`, and the chain is as it was before that call.
 
 ## What's proved
-These hold for calls that return, whatever numbers the density gives. proved.stet has the density that they're proved for, which can answer anything or fail.
+These hold for calls that return, whatever numbers the density gives. proved.stet has the density that they're proved for, which can answer anything or fail. The proofs see the density's calls through one helper, and that nothing goes round it is only tested.
+
+**Draws**
 - Every draw, and every point that the density is asked about, is strictly inside the bounds.
-- Once warm-up is over, the step size and the scales never change.
+- A chain starts with the step size, scales, settings and random stream that you gave it. That it starts at your `start`, and that a sound start is accepted, is only tested.
+- Each draw makes one transition from where the chain is, and gives it the chain's tuning and limits. Once warm-up is over, the step size and the scales never change.
+- A draw's `log_density` is what the density returned for its point.
 - A draw calls the density at most 2^max_depth times, and its `gradient_calls` is the true count.
-- A draw is marked divergent if the density gave a non-finite value or gradient, or if its trajectory's highest and lowest energies are more than `max_energy_error` apart. That the energies are worked out correctly, that an overflowing position is marked too, and that sound draws aren't, is only tested.
-- A report lists every divergent draw in its runs, and has a warning if any came after warm-up.
+- A draw is marked divergent if the density gave a non-finite value or gradient, or if its trajectory's highest and lowest energies are more than `max_energy_error` apart. That the energies are worked out correctly, that an overflowing position is marked too, that sound draws aren't, and which cause and point are given, is only tested.
 - A call that fails leaves the chain as it was.
 
-## What's only tested
-- **Transitions preserve the target.** A plain model works out exact transition probabilities on fixed orbits, which balance to 13 digits, and the sampler's frequencies are compared with them. Chains that start at exact draws are checked to stay on target, with each kind of bound. The demo is compared with numerical integration.
-- **Resuming gives the same draws,** to the bit, with a save and a reload after every draw of a run and its warm-up.
-- **Warm-up** finds scales from 1e-30 to 1e15, and comes in from a million standard deviations away.
-- **The diagnostics** match a case worked by hand and the theory for autoregressive series, and expose chains that are stuck, drifting or apart.
+**Resuming**
+- Every `Chain` and `Run` reads back exactly as it was saved, from bytes and from JSON.
+- `sample` makes the same draws as repeated calls of `next`, and leaves the same chain.
+- Stopping after any draw, saving, reading back and resuming gives the same run and the same chain as never stopping.
+- `Run.add` and `Run.append` keep every draw, in order.
 
-A saved chain's sizes, tuning and bounds are checked as it's read, but it has no checksum. Some indexes and counts are checked at run time. Nothing checks that your gradient is right: a wrong one makes sampling slow or divergent.
+The second and third are for a density that always gives the same answer at the same point, and for one build of your program.
+
+**Reports**
+- A report lists every divergent draw in its runs and nothing else, including in a run that was resumed and appended to. Its count of draws at the depth limit is exact.
+- A report is never refused for runs that have the same number of draws, at least 4, with the same number of finite values in each.
+- If a parameter never moves in some chain, that chain is listed as stuck. That one which moves for only half of its draws is listed, and that a sound one isn't, is only tested.
+- There's a warning exactly when a draw after warm-up diverged or hit the depth limit, a chain is listed as stuck, or a parameter lacks split and folded R-hats of at most 1.01 and 100 effective draws for each chain. Working out those figures, and the warnings' words, are only tested.
+
+## What's only tested
+- **Transitions preserve the target.** A plain model works out exact transition probabilities on fixed orbits, which balance to 13 digits, and the sampler's frequencies are compared with them. Its cases include unequal scales, and bounded parameters that depend on each other. Chains that start at exact draws are checked to stay on target, with each kind of bound alone, and with four dependent parameters and the scales from a real warm-up. The demo is compared with numerical integration.
+- **Warm-up** finds scales from 1e-30 to 1e15, and comes in from a million standard deviations away.
+- **The diagnostics** match a plain version of the textbook's formulas, a case worked by hand and the theory for autoregressive series. They warn of chains that are stuck, drifting, apart, too narrow or slow.
+- **A chain that the first release saved** is still read, written and resumed as it was.
+
+## What's checked at run time
+A saved chain's sizes, tuning, bounds and random state are checked as it's read, but it has no checksum. Some indexes and counts are checked as they're used, and after each draw the random state is checked not to be all zeros, which the generator never makes it. Nothing checks that your gradient is right: a wrong one makes sampling slow or divergent.
