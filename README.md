@@ -83,7 +83,7 @@ These hold for calls that return, whatever numbers the density gives. proved.ste
 The second and third are for a density that always gives the same answer at the same point, and for one build of your program.
 
 **Reports**
-- A report lists every divergent draw in its runs and nothing else, including in a run that was resumed and appended to. Its count of draws at the depth limit is exact.
+- A report lists every divergent draw in its runs, even in one that was resumed and appended to. Its counts of those, and of draws at the depth limit, are exact.
 - A report is never refused for runs that have the same number of draws, at least 4, with the same number of finite values in each.
 - If a parameter never moves in some chain, that chain is listed as stuck. That one which moves for only half of its draws is listed, and that a sound one isn't, is only tested.
 - There's a warning exactly when a draw after warm-up diverged or hit the depth limit, a chain is listed as stuck, or a parameter lacks split and folded R-hats of at most 1.01 and 100 effective draws for each chain. Working out those figures, and the warnings' words, are only tested.
