@@ -118,3 +118,31 @@ test "a chain that can't move, or never stops moving, keeps a usable tuning" {
 
   expect run.draws.all(draw => draw.divergence is not none or draw.hit_depth_limit)
 }
+
+// House prices against floor area, in dollars and square feet, from a start that knows neither.
+test "an ordinary regression is still cheap to fit when its target acceptance is raised" {
+  var rng = random.new(5)
+  areas = List.filled_by(50, _ => 1500.0 + 500.0 * rng.normal())
+  houses = areas.map(area => (area, 50_000.0 + 200.0 * area + 40_000.0 * rng.normal()))
+  parameters = [Parameter { start: 0 }, Parameter { start: 0 }, Parameter { start: 1, low: 0 }]
+  settings = Settings { target_acceptance: each(0.99, 0.999) }
+  var chain =
+    Chain.new(parameters, (x, edit gradient) => regression(houses, x, edit gradient), rng, settings)
+  run = chain.sample((x, edit gradient) => regression(houses, x, edit gradient), 500)
+  expect run.draws.sum(draw => draw.gradient_calls) < 100 * run.draws.size
+  expect 30_000.0 < run.values(2).sum() / 500.0 < 50_000.0
+}
+
+// The parameters are the intercept, the slope and the noise.
+fn regression(pairs: [(F64, F64)], point: [F64], edit gradient: [F64]) -> F64 {
+  var total = 0.0
+  for (x, y) in pairs {
+    score = (y - point[0] - point[1] * x) / point[2]
+    total -= score * score / 2.0 + point[2].ln()
+    gradient[0] += score / point[2]
+    gradient[1] += score * x / point[2]
+    gradient[2] += (score * score - 1.0) / point[2]
+  }
+
+  total
+}
