@@ -66,6 +66,39 @@ test "a chain comes in from a start that's a million standard deviations out" {
   expect run.warm_up.any(draw => draw.divergence is not none)
 }
 
+type Decade = Int where -30 <= it <= 15
+type Distance = Int where 0 <= it <= 1_000_000
+
+// The step that a target needs depends on its shape, and not on its units or where a chain began.
+test "warm-up ends with the same stride in any units, from any start and for any acceptance" (
+  decade: Decade,
+  distance: Distance,
+  seed: u8,
+) {
+  target_acceptance = each(0.65, 0.9, 0.99, 0.999)
+  correlation = each(0.0, 0.95)
+  unit = 10.0.pow(F64(decade))
+  standard = Normal { means: [0, 0], deviations: [1, 1], correlation }
+  moved = Normal { means: [F64(distance) * unit, 0], deviations: [unit, unit], correlation }
+  ratio = stride(moved, target_acceptance, seed) / stride(standard, target_acceptance, seed)
+  expect 1.0 / 3.0 < ratio < 3.0
+}
+
+// How far a step moves the first parameter after warm-up, in standard deviations.
+fn stride(target: Normal, target_acceptance: F64, seed: u8) -> F64 {
+  // With small steps, the usual warm-up may end before a chain has come this far.
+  is_long_way = target_acceptance > 0.9 and target.means[0] > 1e9
+  var chain = Chain.new(
+    List.filled(target.means.size, Parameter { start: 0 }),
+    (point, edit gradient) => target.density(point, edit gradient),
+    random.new(seed),
+    Settings { target_acceptance, warm_up_draws: if is_long_way { 4000 } else { 1000 } },
+  )
+
+  _ = chain.sample((point, edit gradient) => target.density(point, edit gradient), 0)
+  chain.tuning.step_size * chain.tuning.scales[0] / target.deviations[0]
+}
+
 test "correlated parameters keep their correlation" {
   (_, run) = fit_from_zero(Normal { means: [0, 0], deviations: [1, 1], correlation: 0.9 })
   gaps = run.draws.map(draw => draw.point[0] - draw.point[1])
