@@ -34,5 +34,12 @@ pub fn StepSearch.learn(edit self, shortfall: F64) -> F64 {
   log_step.exp()
 }
 
+// Whether the draws so far were rejected less than a quarter as often as the target allows.
+pub fn StepSearch.is_far_too_small(self, target_acceptance: F64) -> Bool {
+  count = F64(@count)
+  acceptance = target_acceptance - @mean_shortfall * (count + delay) / count
+  1.0 - acceptance < (1.0 - target_acceptance) / 4.0
+}
+
 // The step size to settle on, which is steadier than the last one that was tried.
 pub fn StepSearch.best(self) -> F64 { @log_average.exp() }

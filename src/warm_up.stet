@@ -34,7 +34,7 @@ pub fn Tuner.learn(
   window = window_around(index, length) else return
   count = F64(index + 1 - window.start)
   @observe(moved.site, tuning.scales, count)
-  if index + 1 == window.end { @rescale(edit tuning, count) }
+  if index + 1 == window.end { @rescale(edit tuning, count, target_acceptance) }
 }
 
 fn Tuner.observe(edit self, site: Site, scales: [F64], count: F64) {
@@ -43,7 +43,7 @@ fn Tuner.observe(edit self, site: Site, scales: [F64], count: F64) {
   }
 }
 
-fn Tuner.rescale(edit self, edit tuning: Tuning, count: F64) {
+fn Tuner.rescale(edit self, edit tuning: Tuning, count: F64, target_acceptance: F64) {
   claim if (old tuning).is_usable() { tuning.is_usable() }
   claim tuning.scales.size == old tuning.scales.size and @spreads.size == old @spreads.size
 
@@ -56,7 +56,16 @@ fn Tuner.rescale(edit self, edit tuning: Tuning, count: F64) {
 
   // The parameter that was narrowest for its scale limited the step, so it keeps the same stride.
   propose(edit tuning.step_size, @search.best() / least_growth)
-  @search = StepSearch.near(tuning.step_size)
+
+  // Acceptance can beat a high target only by a little, so the search climbs very slowly, though it
+  // falls fast. One that's far below starts over from above, with a step of at least a whole scale.
+  if @search.is_far_too_small(target_acceptance) {
+    propose(edit tuning.step_size, max(tuning.step_size, 1.0))
+    @search = StepSearch.new(tuning.step_size)
+  } else {
+    @search = StepSearch.near(tuning.step_size)
+  }
+
   @spreads.fill(Spread {})
 }
 
