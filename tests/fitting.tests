@@ -66,6 +66,12 @@ test "a chain comes in from a start that's a million standard deviations out" {
   expect run.warm_up.any(draw => draw.divergence is not none)
 }
 
+// The energy there is about 2e12, and so it's rounded by about as much as this target allows.
+test "a chain with a high target acceptance comes in from where its energy is coarsely rounded" {
+  target = Normal { means: [701_053e6, 0], deviations: [1e6, 1e6], correlation: 0.95 }
+  expect stride(target, 0.999, 0) > 0.01
+}
+
 type Decade = Int where -30 <= it <= 15
 type Distance = Int where 0 <= it <= 1_000_000
 
