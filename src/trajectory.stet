@@ -210,7 +210,7 @@ fn Trajectory.grow_branch<E>(
       return false
     }
 
-    @acceptance_sum += min(1.0, (@start_energy - @tip.energy).exp())
+    @acceptance_sum += acceptance(@start_energy, @tip.energy)
     @add_tip_to_branch(is_first: done == 0, edit rng)
     error = @energy_range.widen(@tip.energy)
     if error > @limits.max_energy_error {
@@ -225,6 +225,13 @@ fn Trajectory.grow_branch<E>(
   }
 
   true
+}
+
+// A step's Metropolis acceptance probability, which only steers warm-up. A rise that rounding could
+// have made isn't counted, since no smaller step would get rid of it.
+fn acceptance(start_energy: F64, energy: F64) -> F64 {
+  rounding = 2.0 * F64.epsilon() * start_energy.abs()
+  min(1.0, (start_energy - energy + rounding).exp())
 }
 
 // Only an error within the branch can rule it out. If one between it and the older states could,
