@@ -39,6 +39,26 @@ test "chains in two distant modes are exposed" {
   expect warnings.has("Parameter 0 has an effective sample size of only 2.")
 }
 
+// Each mode is log-normal. A few huge draws make up nearly all of the upper one's variance, and
+// beside that, the gap between the modes is small.
+test "a chain in another mode of a skewed parameter is exposed" {
+  var runs = List<Run>()
+  for index, start in [1e-30, 1.0, 1.0, 1.0] {
+    var chain = Chain.new([Parameter { start, low: 0 }], two_log_normals, random.stream(1, index))
+    runs.push(chain.sample(two_log_normals, 1000))
+  }
+
+  expect runs[0].values(0).all(low => low < 1e-15) and runs[1].values(0).all(high => high > 1e-10)
+  expect nuts.report(runs).warnings().any(text => text.starts_with("Parameter 0 hasn't mixed"))
+}
+
+fn two_log_normals(x: [F64], edit gradient: [F64]) -> F64 {
+  log = x[0].ln()
+  score = (if log < -30.0 { log + 60.0 } else { log }) / 3.0
+  gradient[0] = (-score / 3.0 - 1.0) / x[0]
+  -score * score / 2.0 - log
+}
+
 test "a bound so distant that it rounds the parameter away gets a warning" {
   parameter = each(
     Parameter { start: 0.125, low: -1e15 },
