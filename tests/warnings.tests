@@ -94,6 +94,47 @@ test "a chain with the right center but half the spread gets a warning, from the
   expect report.parameters[0].r_hat < 1.005 and warns_of_r_hat(report)
 }
 
+type Trouble = apart | drifting | narrow
+type Shape = skewed_up | skewed_down | heavy_tailed | tied
+type Strength = Int where 1 <= it <= 40
+
+// Stretches a normal value, without changing which of two is the greater.
+fn Shape.stretch(self, value: F64, strength: F64) -> F64 {
+  match self {
+    :skewed_up => (strength * value).exp()
+    :skewed_down => -(-strength * value).exp()
+    :heavy_tailed => (strength * value).sinh()
+    :tied => (strength * value.round()).exp()
+  }
+}
+
+// Chains that haven't mixed on one scale haven't on any other, such as that of their logs.
+test "chains that are apart, drifting or too narrow get a warning, whatever their shape" (
+  trouble: Trouble,
+  shape: Shape,
+  strength: Strength,
+) {
+  var chains = series(4)
+  for i, edit value in chains[2] {
+    match trouble {
+      :apart => value -= 1.0
+      :drifting => value += F64(i - 500) / 300.0
+      :narrow => value /= 3.0
+    }
+  }
+
+  stretched = chains.map(chain => chain.map(value => shape.stretch(value, F64(strength))))
+  expect warns_of_r_hat(report_on(stretched))
+}
+
+test "chains that mix well get no warning, whatever their shape" (
+  shape: Shape,
+  strength: Strength,
+) {
+  stretched = series(4).map(chain => chain.map(value => shape.stretch(value, F64(strength))))
+  expect report_on(stretched).warnings().is_empty()
+}
+
 // Theory gives each chain 53 effective draws, so only a threshold that's for each chain sees this.
 test "chains that move slowly get a warning about their sample size" {
   report = report_on(series(8, 0.9))
