@@ -2,7 +2,7 @@
 
 ## Open questions about the spec
 - **What is an "excessive energy error"?** Here it's a gap of more than `max_energy_error` (1000 by default) between the highest and the lowest energy on a trajectory. The usual rule counts only a rise from the starting energy. That depends on where the trajectory began, so it doesn't quite preserve the target, which the spec asks for.
-- **Which split R-hat and effective sample size?** Here they're the classic ones, on the values themselves and not on their ranks. A folded R-hat is given beside them, since the classic one passes a chain that's stuck near the others' mean.
+- **Which split R-hat and effective sample size?** Here they're the classic ones, on the values themselves and not on their ranks. A folded R-hat is given beside them, since the classic one passes a chain that's stuck near the others' mean. So is a rank R-hat, since both pass skewed or heavy-tailed chains that never met. It's the worse of the two on plain ranks, where Stan turns the ranks into normal scores, so its figures differ a little.
 
 ## Rules that must always hold
 1. After warm-up, my draws come from the distribution that I gave, whether or not its parameters have bounds.

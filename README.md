@@ -38,8 +38,8 @@ It prints `The rate is about 0.15.` Write the density in the parameters' own uni
 | `chain.next(density)` | Makes one `Draw`, which may be part of warm-up. `run.add(draw)` puts it in the right list. |
 | `run.values(parameter)` | One parameter's draws after warm-up. |
 | `nuts.report(runs)` | Summarizes each parameter over all the chains, lists each divergence with its chain, draw, cause and point, and names any chain that's stuck. |
-| `report.warnings()` | Describes divergences after warm-up, draws that hit the depth limit, chains that are stuck, a split or folded R-hat over 1.01, and fewer than 100 effective draws for each chain. |
-| `nuts.summarize(chains)` | The mean, standard deviation, standard error, split R-hat, folded R-hat and effective sample size of any quantity. |
+| `report.warnings()` | Describes divergences after warm-up, draws that hit the depth limit, chains that are stuck, a split, folded or rank R-hat over 1.01, and fewer than 100 effective draws for each chain. |
+| `nuts.summarize(chains)` | The mean, standard deviation, standard error, split, folded and rank R-hats, and effective sample size of any quantity. |
 
 | Setting | Default | What it does |
 |-|-|-|
@@ -86,12 +86,12 @@ The second and third are for a density that always gives the same answer at the 
 - A report lists every divergent draw in its runs, even in one that was resumed and appended to. Its counts of those, and of draws at the depth limit, are exact.
 - A report is never refused for runs that have the same number of draws, at least 4, with the same number of finite values in each.
 - If a parameter never moves in some chain, that chain is listed as stuck. That one which moves for only half of its draws is listed, and that a sound one isn't, is only tested.
-- There's a warning exactly when a draw after warm-up diverged or hit the depth limit, a chain is listed as stuck, or a parameter lacks split and folded R-hats of at most 1.01 and 100 effective draws for each chain. Working out those figures, and the warnings' words, are only tested.
+- There's a warning exactly when a draw after warm-up diverged or hit the depth limit, a chain is listed as stuck, or a parameter lacks split, folded and rank R-hats of at most 1.01 and 100 effective draws for each chain. Working out those figures, and the warnings' words, are only tested.
 
 ## What's only tested
 - **Transitions preserve the target.** A plain model works out exact transition probabilities on fixed orbits, which balance to 13 digits, and the sampler's frequencies are compared with them. Its cases include unequal scales, and bounded parameters that depend on each other. Chains that start at exact draws are checked to stay on target, with each kind of bound alone, and with four dependent parameters and the scales from a real warm-up. The demo is compared with numerical integration.
 - **Warm-up** finds scales from 1e-30 to 1e15, and comes in from a million standard deviations away.
-- **The diagnostics** match a plain version of the textbook's formulas, a case worked by hand and the theory for autoregressive series. They warn of chains that are stuck, drifting, apart, too narrow or slow.
+- **The diagnostics** match a plain version of the textbook's formulas, a case worked by hand and the theory for autoregressive series. They warn of chains that are stuck, drifting, apart, too narrow or slow. The middle three are also tried with skewed, heavy-tailed and tied values.
 - **A chain that the first release saved** is still read, written and resumed as it was.
 
 ## What's checked at run time

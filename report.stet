@@ -156,6 +156,7 @@ pub fn Report.warnings(self) -> List<Text> {
   spec has_mixed = every summary in @parameters {
     summary.r_hat <= 1.01
       and summary.folded_r_hat <= 1.01
+      and summary.rank_r_hat <= 1.01
       and summary.effective_sample_size >= 100.0 * F64(@chains)
   }
 
@@ -177,7 +178,7 @@ pub fn Report.warnings(self) -> List<Text> {
 
   for index, summary in @parameters {
     // These ask what's good and not what's bad, so that a NaN gets a warning too.
-    r_hat = max(summary.r_hat, summary.folded_r_hat)
+    r_hat = max(max(summary.r_hat, summary.folded_r_hat), summary.rank_r_hat)
     if not (r_hat <= max_r_hat) {
       warnings.push("Parameter {index} hasn't mixed: its R-hat is {r_hat.to_fixed(3)}.")
     }

@@ -13,6 +13,8 @@ pub data Summary {
   r_hat: F64,           // This is near 1 if the halves of all the chains have the same center.
   // The R-hat of each draw's distance from the mean, which is near 1 if they have the same spread.
   folded_r_hat: F64,
+  // The worse of those two for the draws' ranks, where a few extreme draws can't drown the rest.
+  rank_r_hat: F64,
   effective_sample_size: F64,
 }
 
@@ -68,6 +70,7 @@ fn summarize_scaled(chains: [List<F64>]) -> Summary {
     standard_error: F64.infinity(),
     r_hat: F64.infinity(),
     folded_r_hat: F64.infinity(),
+    rank_r_hat: F64.infinity(),
     effective_sample_size: 0,
   }
 
@@ -75,9 +78,28 @@ fn summarize_scaled(chains: [List<F64>]) -> Summary {
   summary.effective_sample_size = halves.effective_sample_size()
   summary.standard_error = (pooled.variance / summary.effective_sample_size).sqrt()
   summary.r_hat = halves.r_hat()
-  distances = chains.map(chain => chain.map(value => (value - pooled.mean).abs()))
-  summary.folded_r_hat = Halves.of(distances).r_hat()
+  summary.folded_r_hat = folded_r_hat(chains)
+  ranks = ranks_of(chains)
+  summary.rank_r_hat = max(Halves.of(ranks).r_hat(), folded_r_hat(ranks))
   summary
+}
+
+fn folded_r_hat(chains: [List<F64>]) -> F64 {
+  pooled = Moments.of(chains.join([]))
+  Halves.of(chains.map(chain => chain.map(value => (value - pooled.mean).abs()))).r_hat()
+}
+
+// Each draw's place among those of all the chains. Draws that tie share the mean of their places.
+fn ranks_of(chains: [List<F64>]) -> List<List<F64>> {
+  values = chains.join([])
+  order = List.filled_by(values.size, i => i).sorted_by(i => values[i])
+  var ranks = List.filled(values.size, 0.0), below = 0
+  for tied in order.chunks_by(i => values[i]) {
+    for i in tied { ranks[i] = F64(below) + F64(tied.size + 1) / 2.0 }
+    below += tied.size
+  }
+
+  ranks.chunks(chains[0].size).map(chain => copy chain)
 }
 
 data Moments { mean: F64, variance: F64 }

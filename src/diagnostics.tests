@@ -24,6 +24,11 @@ test "a case that was worked by hand" {
   expect summarize([[1, 2, 99, 3, 4], [3, 5, -99, 7, 9]]).r_hat == found.r_hat
 }
 
+test "draws are ranked across the chains, and those that tie share their places" {
+  expect ranks_of([[5, 0, 9, 5], [-0.0, 5, -7, 1e300]])
+    == [[5.0, 2.5, 7.0, 5.0], [2.5, 5.0, 1.0, 8.0]]
+}
+
 test "the effective sample size of an autoregressive series is what theory says" {
   correlation = each(-0.4, 0.0, 0.5, 0.9)
   found = summarize(series(4, 20_000, correlation, each(1..4)))
@@ -54,6 +59,7 @@ test "chains that never move get the worst diagnostics, whether or not they agre
   found = summarize([List.filled(1001, 0.1), List.filled(1001, each(0.1, 0.7))])
   expect found.r_hat == F64.infinity() and found.standard_error == F64.infinity()
   expect found.folded_r_hat == F64.infinity() and found.effective_sample_size == 0.0
+  expect found.rank_r_hat == F64.infinity()
 }
 
 test "one stuck chain among good ones is exposed, wherever it stuck" {
@@ -93,4 +99,5 @@ test "finite draws never give a NaN" (pairs: List<(F64, F64)>) {
   found = summarize([finite.map(pair => pair.0), finite.map(pair => pair.1)])
   expect found.mean.is_finite() and found.standard_deviation >= 0.0 and found.standard_error >= 0.0
   expect found.r_hat > 0.0 and found.folded_r_hat > 0.0 and found.effective_sample_size >= 0.0
+  expect found.rank_r_hat > 0.0
 }

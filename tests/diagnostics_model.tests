@@ -27,6 +27,15 @@ fn overall(halves: [List<F64>]) -> F64 {
 
 fn r_hat(chains: [List<F64>]) -> F64 { (overall(split(chains)) / within(split(chains))).sqrt() }
 
+fn folded(chains: [List<F64>]) -> List<List<F64>> {
+  center = mean(chains.join([]))
+  chains.map(chain => chain.map(value => (value - center).abs()))
+}
+
+fn rank(value: F64, among: [F64]) -> F64 {
+  F64(among.count(other => other < value) + among.count(other => other <= value) + 1) / 2.0
+}
+
 fn correlation(halves: [List<F64>], lag: Size) -> F64 {
   if lag == 0 { return 1 }
   covariance = mean(halves.map(half => lagged_sum(half, lag) / F64(half.size)))
@@ -48,7 +57,10 @@ fn effective_sample_size(chains: [List<F64>]) -> F64 {
   if time > 0.0 { min(draws / time, draws * draws.log10()) } else { draws * draws.log10() }
 }
 
-fn is_near(found: F64, expected: F64) -> Bool { (found / expected - 1.0).abs() < 1e-9 }
+// The rank R-hat of four draws can be infinite.
+fn is_near(found: F64, expected: F64) -> Bool {
+  found == expected or (found / expected - 1.0).abs() < 1e-9
+}
 
 test "every figure in a summary agrees with the textbook" (seed: u8) {
   (count, length) = each((1, 4), (2, 7), (1, 60), (4, 61))
@@ -65,12 +77,13 @@ test "every figure in a summary agrees with the textbook" (seed: u8) {
 
   found = nuts.summarize(chains)
   pooled = chains.join([])
-  distances = chains.map(chain => chain.map(value => (value - mean(pooled)).abs()))
+  ranks = chains.map(chain => chain.map(value => rank(value, pooled)))
   size = effective_sample_size(chains)
   expect is_near(found.mean, mean(pooled))
   expect is_near(found.standard_deviation, variance(pooled).sqrt())
   expect is_near(found.standard_error, (variance(pooled) / size).sqrt())
   expect is_near(found.r_hat, r_hat(chains))
-  expect is_near(found.folded_r_hat, r_hat(distances))
+  expect is_near(found.folded_r_hat, r_hat(folded(chains)))
+  expect is_near(found.rank_r_hat, max(r_hat(ranks), r_hat(folded(ranks))))
   expect is_near(found.effective_sample_size, size)
 }

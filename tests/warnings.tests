@@ -3,20 +3,27 @@ import nuts { Draw, Report, Run, Summary }
 import random
 
 // The warnings for a report whose second parameter has these diagnostics.
-fn warnings_for(chains: Size, r_hat: F64, folded_r_hat: F64, size: F64) -> List<Text> {
+fn warnings_for(
+  chains: Size,
+  r_hat: F64,
+  folded_r_hat: F64,
+  rank_r_hat: F64,
+  size: F64,
+) -> List<Text> {
   good = Summary {
     mean: 0,
     standard_deviation: 1,
     standard_error: 0.01,
     r_hat: 1,
     folded_r_hat: 1,
+    rank_r_hat: 1,
     effective_sample_size: 10_000,
   }
 
-  parameters = [good, Summary { ..good, r_hat, folded_r_hat, effective_sample_size: size }, good]
+  tried = Summary { ..good, r_hat, folded_r_hat, rank_r_hat, effective_sample_size: size }
   Report {
     chains,
-    parameters,
+    parameters: [good, tried, good],
     divergences: [],
     warm_up_divergences: [],
     depth_limit_hits: 0,
@@ -24,20 +31,22 @@ fn warnings_for(chains: Size, r_hat: F64, folded_r_hat: F64, size: F64) -> List<
 }
 
 test warnings_for {
-  4, 1.01, 1.01, 400 => []
-  4, 1.0101, 1, 400  => ["Parameter 1 hasn't mixed: its R-hat is 1.010."]
-  4, 1, 1.0101, 400  => ["Parameter 1 hasn't mixed: its R-hat is 1.010."]
-  4, 1.2, 1.3, 400   => ["Parameter 1 hasn't mixed: its R-hat is 1.300."]
-  4, 1.3, 1.2, 400   => ["Parameter 1 hasn't mixed: its R-hat is 1.300."]
-  4, 1, 1, 399       => ["Parameter 1 has an effective sample size of only 399."]
-  1, 1, 1, 100       => []
-  1, 1, 1, 99        => ["Parameter 1 has an effective sample size of only 99."]
+  4, 1.01, 1.01, 1.01, 400 => []
+  4, 1.0101, 1, 1, 400     => ["Parameter 1 hasn't mixed: its R-hat is 1.010."]
+  4, 1, 1.0101, 1, 400     => ["Parameter 1 hasn't mixed: its R-hat is 1.010."]
+  4, 1, 1, 1.0101, 400     => ["Parameter 1 hasn't mixed: its R-hat is 1.010."]
+  4, 1.2, 1.3, 1.1, 400    => ["Parameter 1 hasn't mixed: its R-hat is 1.300."]
+  4, 1.3, 1.2, 1.1, 400    => ["Parameter 1 hasn't mixed: its R-hat is 1.300."]
+  4, 1.1, 1.2, 1.3, 400    => ["Parameter 1 hasn't mixed: its R-hat is 1.300."]
+  4, 1, 1, 1, 399          => ["Parameter 1 has an effective sample size of only 399."]
+  1, 1, 1, 1, 100          => []
+  1, 1, 1, 1, 99           => ["Parameter 1 has an effective sample size of only 99."]
 }
 
 test "a diagnostic that isn't a number doesn't pass for a good one" {
-  nan = F64.nan()
-  (r_hat, folded_r_hat, size) = each((nan, 1.0, 400.0), (1.0, nan, 400.0), (1.0, 1.0, nan))
-  expect warnings_for(4, r_hat, folded_r_hat, size).size == 1
+  var figures = [1.0, 1.0, 1.0, 400.0]
+  figures[each(0..4)] = F64.nan()
+  expect warnings_for(4, figures[0], figures[1], figures[2], figures[3]).size == 1
 }
 
 // Chains of 1000 draws with a variance of 1, each correlated so with the one before.
