@@ -74,6 +74,13 @@ test "draws that alternate exactly get a finite size" {
   expect (found.effective_sample_size - 3000.0).abs() < 1e-9 and found.folded_r_hat == 1.0
 }
 
+// Every draw is as far from the mean as every other, apart from rounding.
+test "a well mixed quantity that's half one value and half another gets a good folded R-hat" {
+  var rng = random.new(1), values = List.filled(2000, 10.37) + List.filled(2000, 39.61)
+  rng.shuffle(edit values)
+  expect summarize(values.chunks(1000).map(chain => copy chain)).folded_r_hat < 1.01
+}
+
 test "the units and the origin make no difference" {
   (scale, origin) = each((1e300, 0.0), (1e-300, 0.0), (-1.0, 1e9))
   chains = series(2, 200, 0.5)
