@@ -92,6 +92,31 @@ test "the units and the origin make no difference" {
   expect (found.standard_deviation / scale.abs() - plain.standard_deviation).abs() < 1e-6
 }
 
+type Levels = Int where 2 <= it <= 20
+type Bits = Int where 0 <= it <= 52
+
+// Whole numbers below 2^53 are exact, so moving them loses nothing, though their mean may round.
+test "draws that differ only in their last digits are judged as they would be near zero" (
+  levels: Levels,
+  bits: Bits,
+  seed: u8,
+) {
+  var rng = random.new(seed)
+  chains = List.filled_by(3, _ => List.filled_by(101, _ => F64(rng.below(levels))))
+  plain = summarize(chains)
+  found = summarize(chains.map(chain => chain.map(value => F64(1 << bits) + value)))
+  for (moved, expected) in [
+    (found.standard_deviation, plain.standard_deviation),
+    (found.standard_error, plain.standard_error),
+    (found.r_hat, plain.r_hat),
+    (found.folded_r_hat, plain.folded_r_hat),
+    (found.rank_r_hat, plain.rank_r_hat),
+    (found.effective_sample_size, plain.effective_sample_size),
+  ] {
+    expect (moved / expected - 1.0).abs() < 1e-6
+  }
+}
+
 test "draws that can't be judged are refused" {
   expect summarize([]) fails :no_chains
   expect summarize([[1, 2, 3]]) fails :too_few_draws
