@@ -65,7 +65,7 @@ fn summarize_scaled(chains: [List<F64>]) -> Summary {
   pooled = Moments.of(chains.join([]))
   halves = Halves.of(chains)
   var summary = Summary {
-    mean: pooled.mean,
+    mean: pooled.origin + pooled.offset,
     standard_deviation: pooled.variance.sqrt(),
     standard_error: F64.infinity(),
     r_hat: F64.infinity(),
@@ -86,7 +86,7 @@ fn summarize_scaled(chains: [List<F64>]) -> Summary {
 
 fn folded_r_hat(chains: [List<F64>]) -> F64 {
   pooled = Moments.of(chains.join([]))
-  Halves.of(chains.map(chain => chain.map(value => (value - pooled.mean).abs()))).r_hat()
+  Halves.of(chains.map(chain => chain.map(value => pooled.deviation(value).abs()))).r_hat()
 }
 
 // Each draw's place among those of all the chains. Draws that tie share the mean of their places.
@@ -102,17 +102,22 @@ fn ranks_of(chains: [List<F64>]) -> List<List<F64>> {
   ranks.chunks(chains[0].size).map(chain => copy chain)
 }
 
-data Moments { mean: F64, variance: F64 }
+// The mean is kept as an offset from the first value. Their sum may round by as much as the values
+// differ, which would pass for a difference between halves.
+data Moments { origin: F64, offset: F64, variance: F64 = 0 }
 
 fn Moments.of(values: [F64]) -> Moments {
   require values.size >= 2
 
-  // Measuring from the first value gives a constant series a variance of exactly 0.
+  // Measuring from the first value also gives a constant series a variance of exactly 0.
   origin = values[0]
-  mean = origin + math.sum_of(values, value => value - origin) / F64(values.size)
-  squares = math.sum_of(values, value => (value - mean) * (value - mean))
-  Moments { mean, variance: squares / F64(values.size - 1) }
+  offset = math.sum_of(values, value => value - origin) / F64(values.size)
+  center = Moments { origin, offset }
+  squares = math.sum_of(values, value => center.deviation(value).powi(2))
+  Moments { ..center, variance: squares / F64(values.size - 1) }
 }
+
+fn Moments.deviation(self, value: F64) -> F64 { (value - @origin) - @offset }
 
 // Each chain is split in two, so that one that drifts disagrees with itself.
 type Halves {
@@ -130,8 +135,8 @@ fn Halves.of(chains: [List<F64>]) -> Halves {
   for chain in chains {
     for half in [chain[..length], chain[chain.size - length..]] {
       moments = Moments.of(half)
-      deviations.push(half.map(value => value - moments.mean))
-      means.push(moments.mean)
+      deviations.push(half.map(value => moments.deviation(value)))
+      means.push(-moments.deviation(chains[0][0]))  // Only the means' differences matter.
       variances += moments.variance
     }
   }
