@@ -49,7 +49,7 @@ It prints `The rate is about 0.15.` Write the density in the parameters' own uni
 | `max_energy_error` | 1000 | A trajectory diverges if its energies are further apart than this. |
 | `step_size` | 1 | Where tuning starts. Each `Parameter` has a starting `scale` too. |
 
-The diagnostics can expose poor mixing, but never prove convergence. Run several chains from different starts. R-hat averages over them, so dozens of good chains can hide one that's only a little off. Divergences after warm-up mean that the chain may be missing part of the distribution, and dropping those draws doesn't mend that.
+The diagnostics can expose poor mixing, but never prove convergence. Run several chains from different starts. R-hat averages over them, so dozens of good chains can hide one that's a whole standard deviation off. Give each chain its own random stream, since a report doesn't notice chains that are copies of each other. Divergences after warm-up mean that the chain may be missing part of the distribution, and dropping those draws doesn't mend that.
 
 ## Stopping and resuming
 A `Chain` holds its random stream and the state of its warm-up, and can be saved as bytes or JSON after any draw. So can a `Run`. With `import bytes`:
@@ -83,15 +83,15 @@ These hold for calls that return, whatever numbers the density gives. proved.ste
 The second and third are for a density that always gives the same answer at the same point, and for one build of your program.
 
 **Reports**
-- A report lists every divergent draw in its runs, even in one that was resumed and appended to. Its counts of those, and of draws at the depth limit, are exact.
+- A report lists every divergent draw in its runs, even in one that was resumed and appended to. Its counts of those, and of draws that are marked as hitting the depth limit, are exact. That the right draws get that mark is only tested.
 - A report is never refused for runs that have the same number of draws, at least 4, with the same number of finite values in each.
 - If a parameter never moves in some chain, that chain is listed as stuck. That one which moves for only half of its draws is listed, and that a sound one isn't, is only tested.
 - There's a warning exactly when a draw after warm-up diverged or hit the depth limit, a chain is listed as stuck, or a parameter lacks split, folded and rank R-hats of at most 1.01 and 100 effective draws for each chain. Working out those figures, and the warnings' words, are only tested.
 
 ## What's only tested
 - **Transitions preserve the target.** A plain model works out exact transition probabilities on fixed orbits, which balance to 13 digits, and the sampler's frequencies are compared with them. Its cases include unequal scales, and bounded parameters that depend on each other. Chains that start at exact draws are checked to stay on target, with each kind of bound alone, and with four dependent parameters and the scales from a real warm-up. The demo is compared with numerical integration.
-- **Warm-up** finds scales from 1e-30 to 1e15, and comes in from a million standard deviations away.
-- **The diagnostics** match a plain version of the textbook's formulas, a case worked by hand and the theory for autoregressive series. They warn of chains that are stuck, drifting, apart, too narrow or slow. The middle three are also tried with skewed, heavy-tailed and tied values.
+- **Warm-up** finds scales from 1e-30 to 1e15, and comes in from a million standard deviations away. On normal targets it ends with much the same step in all those cases, for a `target_acceptance` from 0.65 to 0.999. Above 0.9, starts that are over 1e9 away are given 4000 draws to do it.
+- **The diagnostics** match a plain version of the textbook's formulas, a case worked by hand and the theory for autoregressive series. They warn of chains that are stuck or slow, and of ones that are drifting, apart or too narrow, even if the values are skewed, heavy-tailed or tied.
 - **A chain that the first release saved** is still read, written and resumed as it was.
 
 ## What's checked at run time
