@@ -60,7 +60,7 @@ var resumed = bytes.try_decode<Chain>(saved) else panic("that isn't a saved chai
 run.append(resumed.sample(density, 500))
 ```
 
-With the same density and the same release of Stet, those are exactly the draws that an unbroken chain would have made. A density may also fail, say to cancel a run. Its failure comes out of `sample` or `next`, and the chain is as it was before that call.
+With the same density, and the same releases of Stet and of this package, those are exactly the draws that an unbroken chain would have made. A density may also fail, say to cancel a run. Its failure comes out of `sample` or `next`, and the chain is as it was before that call.
 
 ## What's proved
 These hold for calls that return, whatever numbers the density gives. proved.stet has the density that they're proved for, which can answer anything or fail. The proofs see the density's calls through one helper, and that nothing goes round it is only tested.
@@ -92,7 +92,7 @@ The second and third are for a density that always gives the same answer at the 
 - **Transitions preserve the target.** A plain model works out exact transition probabilities on fixed orbits, which balance to 13 digits, and the sampler's frequencies are compared with them. Its cases include unequal scales, and bounded parameters that depend on each other. Chains that start at exact draws are checked to stay on target, with each kind of bound alone, and with four dependent parameters and the scales from a real warm-up. The demo is compared with numerical integration.
 - **Warm-up** finds scales from 1e-30 to 1e15, and comes in from a million standard deviations away. On normal targets it ends with much the same step in all those cases, for a `target_acceptance` from 0.65 to 0.999. Above 0.9, starts that are over 1e9 away are given 4000 draws to do it.
 - **The diagnostics** match a plain version of the textbook's formulas, a case worked by hand and the theory for autoregressive series. They warn of chains that are stuck or slow, and of ones that are drifting, apart or too narrow, even if the values are skewed, heavy-tailed or tied.
-- **A chain that the first release saved** is still read, written and resumed as it was.
+- **A chain that the first release saved** is still read and written as it was, and its next three draws are the same up to rounding.
 
 ## What's checked at run time
 A saved chain's sizes, tuning, bounds and random state are checked as it's read, but it has no checksum. Some indexes and counts are checked as they're used, and after each draw the random state is checked not to be all zeros, which the generator never makes it. Nothing checks that your gradient is right: a wrong one makes sampling slow or divergent.
