@@ -74,12 +74,15 @@ test "a run reads back as it was written" {
 const golden_json: [u8] = embed "golden/chain.json"
 const golden_bytes: [u8] = embed "golden/chain.bin"
 
-test "a chain that the first release saved is read, written and resumed as it was then" {
-  var chain = match each(Format.all) {
+fn Format.golden_chain(self) -> Chain {
+  match self {
     :binary => bytes.try_decode<Chain>(golden_bytes) else panic("it didn't read back")
     :text => json.decode<Chain>(golden_json)
   }
+}
 
+test "a chain that the first release saved is read, written and resumed as it was then" {
+  var chain = each(Format.all).golden_chain()
   expect bytes.encode(chain) == golden_bytes and json.encode(chain).bytes == golden_json
 
   // The last digits of a normal random number may change between releases of Stet.
@@ -88,6 +91,31 @@ test "a chain that the first release saved is read, written and resumed as it wa
   for i, value in [1.8923487432299049, 0.2960952089452682, 0.9678855839716415] {
     expect (point[i] - value).abs() < 1e-9
   }
+}
+
+test "two copies of that chain make the draws that they always did, and no stream is named" {
+  runs = Format.all.map(format => {
+    var chain = format.golden_chain()
+    chain.sample(target, 100)
+  })
+
+  expect runs[0] == runs[1] and runs[0].draws.sum(draw => draw.gradient_calls) == 585
+  for i, value in [1.0167495158008084, 0.15268887417344018, 0.5612621209534964] {
+    expect (runs[0].draws[99].point[i] - value).abs() < 1e-9
+  }
+
+  expect not nuts.report(runs).warnings().any(text => text.contains("stream"))
+}
+
+// These are that chain's draws 199 to 203, saved before a draw had a stream. Don't make them again.
+const golden_run_json: [u8] = embed "golden/run.json"
+const golden_run_bytes: [u8] = embed "golden/run.bin"
+
+test "a run that was saved with no stream is read as it was, and no stream is named" {
+  run = json.decode<Run>(golden_run_json)
+  expect bytes.try_decode<Run>(golden_run_bytes) == run
+  expect json.encode(run).bytes == golden_run_json
+  expect not nuts.report([run, run]).warnings().any(text => text.contains("stream"))
 }
 
 test "a saved chain that makes no sense is refused" {
