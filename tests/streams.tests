@@ -1,7 +1,8 @@
 // Chains that were started with the same random stream aren't independent, so a report names them.
+import bytes
 import json
-import nuts { Chain, Parameter, Run }
-import random
+import nuts { Chain, Draw, Parameter, Run, Settings }
+import random { Rng }
 
 // The README's example.
 fn sales(point: [F64], edit gradient: [F64]) -> F64 {
@@ -48,4 +49,83 @@ test "a shared stream is noticed in draws that were made one at a time, after a 
   }
 
   expect nuts.report(runs).warnings() == ["Chains 0 and 2 share a random stream."]
+}
+
+type Generator = Int where 0 <= it <= 4
+type Few = Int where 0 <= it <= 3
+type Saving = unsaved | binary | text
+
+// One way to come by a run of 4 draws. Without a generator, they're built by hand.
+data History {
+  generator: Generator?,
+  start: Few,
+  warm_up_draws: Few,
+  dropped: Few,  // How many draws the chain made before the run began.
+  singly: Few,   // How many more it made one at a time, before it was stopped.
+  saving: Saving,
+}
+
+type Histories = List<History> where 1 <= it.size <= 8
+
+// Each of the first four differs from the last in just one bit of its state.
+fn generator_at(index: Generator) -> Rng {
+  var rng = random.new(1), words = List.filled_by(4, _ => rng.next())
+  if index < 4 { words[index] ^= 1 }
+  Rng.from_stand_in((words[0], words[1], words[2], words[3])) else panic("it isn't all zeros")
+}
+
+fn draw_by_hand(index: Size) -> Draw {
+  Draw {
+    index,
+    is_warm_up: false,
+    point: [F64(index)],
+    log_density: 0,
+    divergence: none,
+    hit_depth_limit: false,
+    gradient_calls: 2,
+    acceptance: 1,
+  }
+}
+
+fn History.run(self) -> Run {
+  generator = @generator else return Run { draws: List.filled_by(4, i => draw_by_hand(i)) }
+  parameters = [Parameter { start: F64(@start + 1) / 5.0, low: 0, high: 1 }]
+  settings = Settings { warm_up_draws: @warm_up_draws, max_depth: 3 }
+  var chain = Chain.new(parameters, sales, generator_at(generator), settings), run = Run {}
+  for _ in 0..@dropped { _ = chain.next(sales) }
+  for _ in 0..@singly { run.add(chain.next(sales)) }
+  match @saving {
+    :unsaved => {}
+    :binary => {
+      chain = bytes.try_decode<Chain>(bytes.encode(chain)) else panic("it didn't read back")
+      run = bytes.try_decode<Run>(bytes.encode(run)) else panic("it didn't read back")
+    }
+    :text => {
+      chain = json.decode<Chain>(json.encode(chain))
+      run = json.decode<Run>(json.encode(run))
+    }
+  }
+
+  run.append(chain.sample(sales, 4 - run.draws.size))
+  run
+}
+
+// The chains that each warning of a shared stream names.
+fn named_groups(runs: [Run]) -> List<List<Int>> {
+  warnings = nuts.report(runs).warnings().filter(text => text.ends_with("share a random stream."))
+  warnings.map(text => text.replace(",", "").words().filter_map(word => word.to_int()))
+}
+
+test "just the chains that began with the same generator are named, however they were run" (
+  histories: Histories,
+) {
+  var expected = List<List<Int>>()
+  for history in histories {
+    group = List
+      .filled_by(histories.size, i => i)
+      .filter(i => histories[i].generator == history.generator)
+    if history.generator is not none and group.size > 1 { expected.push_unique(group) }
+  }
+
+  expect named_groups(histories.map(history => history.run())) == expected
 }
