@@ -37,8 +37,8 @@ It prints `The rate is about 0.15.` Write the density in the parameters' own uni
 | `chain.sample(density, count)` | Finishes any warm-up, makes `count` draws, and returns a `Run` with `warm_up` and `draws`. |
 | `chain.next(density)` | Makes one `Draw`, which may be part of warm-up. `run.add(draw)` puts it in the right list. |
 | `run.values(parameter)` | One parameter's draws after warm-up. |
-| `nuts.report(runs)` | Summarizes each parameter over all the chains, lists each divergence with its chain, draw, cause and point, and names any chain that's stuck. |
-| `report.warnings()` | Describes divergences after warm-up, draws that hit the depth limit, chains that are stuck, a split, folded or rank R-hat over 1.01, and fewer than 100 effective draws for each chain. |
+| `nuts.report(runs)` | Summarizes each parameter over all the chains, lists each divergence with its chain, draw, cause and point, and names any chains that are stuck or share a random stream. |
+| `report.warnings()` | Describes divergences after warm-up, draws that hit the depth limit, chains that are stuck or share a random stream, a split, folded or rank R-hat over 1.01, and fewer than 100 effective draws for each chain. |
 | `nuts.summarize(chains)` | The mean, standard deviation, standard error, split, folded and rank R-hats, and effective sample size of any quantity. |
 
 | Setting | Default | What it does |
@@ -49,7 +49,9 @@ It prints `The rate is about 0.15.` Write the density in the parameters' own uni
 | `max_energy_error` | 1000 | A trajectory diverges if its energies are further apart than this. |
 | `step_size` | 1 | Where tuning starts. Each `Parameter` has a starting `scale` too. |
 
-The diagnostics can expose poor mixing, but never prove convergence. Run several chains from different starts. R-hat averages over them, so dozens of good chains can hide one that's a whole standard deviation off. Give each chain its own random stream, since a report doesn't notice chains that are copies of each other. Divergences after warm-up mean that the chain may be missing part of the distribution, and dropping those draws doesn't mend that.
+The diagnostics can expose poor mixing, but never prove convergence. Run several chains from different starts. R-hat averages over them, so dozens of good chains can hide one that's a whole standard deviation off. Divergences after warm-up mean that the chain may be missing part of the distribution, and dropping those draws doesn't mend that.
+
+**Give each chain its own random stream.** Chains whose generators began in the same state aren't independent, whatever their starts and settings, so the standard error is too small. `report.shared_streams` lists each such group, and there's a warning for each. That includes a run that's listed twice, a chain and its copy, and two stretches of one chain, however they were drawn, saved or resumed. Generators that began in different states aren't compared further, even if one is just a few numbers ahead of the other. The stream is unknown for draws that are built by hand, and for chains and runs that were saved before this package recorded streams, so those are never named.
 
 ## Stopping and resuming
 A `Chain` holds its random stream and the state of its warm-up, and can be saved as bytes or JSON after any draw. So can a `Run`. With `import bytes`:
@@ -86,13 +88,13 @@ The second and third are for a density that always gives the same answer at the 
 - A report lists every divergent draw in its runs, even in one that was resumed and appended to. Its counts of those, and of draws that are marked as hitting the depth limit, are exact. That the right draws get that mark is only tested.
 - A report is never refused for runs that have the same number of draws, at least 4, with the same number of finite values in each.
 - If a parameter never moves in some chain, that chain is listed as stuck. That one which moves for only half of its draws is listed, and that a sound one isn't, is only tested.
-- There's a warning exactly when a draw after warm-up diverged or hit the depth limit, a chain is listed as stuck, or a parameter lacks split, folded and rank R-hats of at most 1.01 and 100 effective draws for each chain. Working out those figures, and the warnings' words, are only tested.
+- There's a warning exactly when a draw after warm-up diverged or hit the depth limit, a chain is listed as stuck or as sharing a stream, or a parameter lacks split, folded and rank R-hats of at most 1.01 and 100 effective draws for each chain. Working out those figures, and the warnings' words, are only tested.
 
 ## What's only tested
 - **Transitions preserve the target.** A plain model works out exact transition probabilities on fixed orbits, which balance to 13 digits, and the sampler's frequencies are compared with them. Its cases include unequal scales, and bounded parameters that depend on each other. Chains that start at exact draws are checked to stay on target, with each kind of bound alone, and with four dependent parameters and the scales from a real warm-up. The demo is compared with numerical integration.
 - **Warm-up** finds scales from 1e-30 to 1e15, and comes in from a million standard deviations away. On normal targets it ends with much the same step in all those cases, for a `target_acceptance` from 0.65 to 0.999. Above 0.9, starts that are over 1e9 away are given 4000 draws to do it.
 - **The diagnostics** match a plain version of the textbook's formulas, a case worked by hand and the theory for autoregressive series. They warn of chains that are stuck or slow, and of ones that are drifting, apart or too narrow, even if the values are skewed, heavy-tailed or tied.
-- **A chain that the first release saved** is still read and written as it was, and its next three draws are the same up to rounding.
+- **A chain that the first release saved** is still read, and goes on to make the same draws, up to rounding. A run that was saved with no stream is still read too.
 
 ## What's checked at run time
 A saved chain's sizes, tuning, bounds and random state are checked as it's read, but it has no checksum. Some indexes and counts are checked as they're used, and after each draw the random state is checked not to be all zeros, which the generator never makes it. Nothing checks that your gradient is right: a wrong one makes sampling slow or divergent.

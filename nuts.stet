@@ -60,6 +60,9 @@ BadStart is Shown {
   }
 }
 
+// A random stream is known by the state of the generator that its chain was started with.
+pub type Stream = RngState
+
 pub data Draw {
   index: Size,       // How many draws the chain had made before this one.
   is_warm_up: Bool,  // If so, it doesn't follow the target, and is no use for estimates.
@@ -70,6 +73,9 @@ pub data Draw {
   hit_depth_limit: Bool,
   gradient_calls: Int,
   acceptance: F64,  // The mean Metropolis acceptance probability of the trajectory's steps.
+  // Each draw has its chain's stream, so that any run made from it does. It's none if that's
+  // unknown.
+  stream: Stream? = none,
 }
 
 // Some of one chain's draws, in order. Those from warm-up are kept for the divergences they report.
@@ -127,15 +133,19 @@ pub type Chain {
   position: List<F64>,
   rng: RngState,
   tuner: Tuner,
+  // This is none if the chain was saved before streams were recorded. `rng` can't stand in for it,
+  // since that has moved on.
+  stream: Stream? = none,
 }
   claim @tuning.scales.size == @bounds.size, "must have a scale for each parameter"
   claim @tuner.spreads.size == @bounds.size, "must have warm-up sums for each parameter"
   claim @tuning.is_usable(), "must have a positive step size and scales"
   claim maps_inside(@position, @bounds), "must be inside its bounds"
-  // The bounds and settings never change, and nor does the tuning once warm-up is over.
+  // The bounds, settings and stream never change, and nor does the tuning once warm-up is over.
   claim every pub method {
     identical(@bounds, old @bounds)
       and identical(@settings, old @settings)
+      and @stream == old @stream
       and ((old self).is_warming_up() or (not @is_warming_up() and identical(@tuning, old @tuning)))
   }
 
@@ -158,6 +168,7 @@ pub fn Chain.new<E>(
   claim if succeeds {
     result.draws_made == 0
       and result.rng == (old rng).stand_in()
+      and result.stream == some(result.rng)
       and identical(result.settings, settings)
       and result.tuning.step_size == settings.step_size
       and every i, parameter in parameters { result.tuning.scales[i] == parameter.scale }
@@ -189,6 +200,7 @@ pub fn Chain.new<E>(
     position,
     rng: rng.stand_in(),
     tuner: Tuner.new(tuning),
+    stream: rng.stand_in(),
   }
 }
 
@@ -210,6 +222,10 @@ pub fn Chain.sample<E>(edit self, density: fn([F64], edit [F64]) -> F64 fails E,
 
   claim if succeeds {
     every draw in result.warm_up { is_inside(draw.point, @bounds) }
+  }
+
+  claim if succeeds {
+    every draw in result.draws { draw.stream == @stream }
   }
 
   claim before dynamics.call_density(point) { is_inside(point, old @bounds) }
@@ -277,6 +293,7 @@ pub fn Chain.next<E>(edit self, density: fn([F64], edit [F64]) -> F64 fails E) -
     }
   }
 
+  claim if succeeds { result.stream == @stream }
   claim if succeeds { dynamics.was_answered(result.point, result.log_density) }
   claim if succeeds { is_inside(result.point, @bounds) }
   claim before dynamics.call_density(point) { is_inside(point, old @bounds) }
@@ -313,6 +330,7 @@ pub fn Chain.next<E>(edit self, density: fn([F64], edit [F64]) -> F64 fails E) -
     hit_depth_limit: moved.hit_depth_limit,
     gradient_calls: moved.gradient_calls,
     acceptance: moved.acceptance,
+    stream: @stream,
   }
 }
 

@@ -20,6 +20,8 @@ pub data Report {
   depth_limit_hits: Size,  // After warm-up.
   // The chains in which a parameter kept one value for the first or the last half of the draws.
   stuck_chains: List<Size> = [],
+  // Each group of chains that were started with the same random stream, in order.
+  shared_streams: List<List<Size>> = [],
 }
 
 // Takes one run from each chain. Warm-up draws count only for their divergences.
@@ -87,7 +89,23 @@ pub fn report(runs: [Run]) -> Report fails BadDraws {
     warm_up_divergences,
     depth_limit_hits,
     stuck_chains,
+    shared_streams: shared_streams(runs),
   }
+}
+
+// Every draw is looked at, since a run can be put together from draws of any origin.
+fn shared_streams(runs: [Run]) -> List<List<Size>> {
+  var users = Map<Stream, List<Size>>()
+  for chain, run in runs {
+    for draw in run.draws {
+      stream = draw.stream else continue
+      edit chains = users.get_or_insert(stream, [])
+      if chains.last() != chain { chains.push(chain) }
+    }
+  }
+
+  // Runs that share several streams are still one group.
+  Set.of(users.values().filter(chains => chains.size > 1)).keys()
 }
 
 // R-hat averages over the chains, so a few dozen good ones hide one that's stuck. `summarize` can't
@@ -160,7 +178,7 @@ pub fn Report.warnings(self) -> List<Text> {
       and summary.effective_sample_size >= 100.0 * F64(@chains)
   }
 
-  claim result.is_empty() == (has_no_bad_draws and has_mixed)
+  claim result.is_empty() == (has_no_bad_draws and has_mixed and @shared_streams.is_empty())
 
   var warnings = List<Text>()
   if @divergences.first() is some(first) {
@@ -189,5 +207,23 @@ pub fn Report.warnings(self) -> List<Text> {
     }
   }
 
+  for chains in @shared_streams {
+    warnings.push("Chains {in_words(chains)} share a random stream.")
+  }
+
   warnings
+}
+
+// Gives "0, 1 and 2".
+fn in_words(numbers: [Size]) -> Text {
+  var words = ""
+  for i, number in numbers {
+    if i > 0 {
+      words.add(if i == numbers.size - 1 { " and " } else { ", " })
+    }
+
+    words.add_int(number)
+  }
+
+  words
 }

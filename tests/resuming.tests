@@ -74,6 +74,9 @@ test "a run reads back as it was written" {
 const golden_json: [u8] = embed "golden/chain.json"
 const golden_bytes: [u8] = embed "golden/chain.bin"
 
+// Bytes spell out a field that's none, so these have three more, which say that there's no stream.
+const rewritten_bytes: [u8] = embed "golden/chain_rewritten.bin"
+
 fn Format.golden_chain(self) -> Chain {
   match self {
     :binary => bytes.try_decode<Chain>(golden_bytes) else panic("it didn't read back")
@@ -81,9 +84,10 @@ fn Format.golden_chain(self) -> Chain {
   }
 }
 
-test "a chain that the first release saved is read, written and resumed as it was then" {
+test "a chain that the first release saved is read and resumed as it was then" {
   var chain = each(Format.all).golden_chain()
-  expect bytes.encode(chain) == golden_bytes and json.encode(chain).bytes == golden_json
+  expect bytes.encode(chain) == rewritten_bytes and json.encode(chain).bytes == golden_json
+  expect bytes.try_decode<Chain>(rewritten_bytes) == chain
 
   // The last digits of a normal random number may change between releases of Stet.
   for _ in 0..2 { _ = chain.next(target) }
@@ -105,6 +109,7 @@ test "two copies of that chain make the draws that they always did, and no strea
   }
 
   expect not nuts.report(runs).warnings().any(text => text.contains("stream"))
+  expect runs[0].draws.all(draw => draw.stream is none)
 }
 
 // These are that chain's draws 199 to 203, saved before a draw had a stream. Don't make them again.

@@ -129,3 +129,42 @@ test "just the chains that began with the same generator are named, however they
 
   expect named_groups(histories.map(history => history.run())) == expected
 }
+
+test "a run that's listed twice, a copy of its chain and a later stretch of it share its stream" {
+  var chains = example_chains([0, 1, 2, 3])
+  var twin = copy chains[0]
+  first = chains[0].sample(sales, 10)
+  second = each(first, twin.sample(sales, 10), chains[0].sample(sales, 10))
+  expect nuts.report([first, chains[1].sample(sales, 10), second]).shared_streams == [[0, 2]]
+}
+
+// Each run is given as the streams of its two halves, where none is a half that's built by hand.
+fn groups_of_spliced(runs: [(Generator?, Generator?)]) -> List<List<Size>> {
+  nuts.report(runs.map(((early, late)) => {
+    history = History {
+      generator: early,
+      start: 0,
+      warm_up_draws: 0,
+      dropped: 0,
+      singly: 0,
+      saving: :unsaved,
+    }
+
+    var run = history.run()
+    run.append(History { ..history, generator: late }.run())
+    run
+  })).shared_streams
+}
+
+test groups_of_spliced {
+  [(0, 0)]                             => []
+  [(none, 0), (0, none), (none, none)] => [[0, 1]]
+  [(0, 1), (1, 0)]                     => [[0, 1]]
+  [(0, 1), (0, 0), (1, 1)]             => [[0, 1], [0, 2]]
+}
+
+test "chains that only have their warm-up draws in common don't share a stream" {
+  var runs = example_runs([0, 1, 2, 3])
+  runs[1].warm_up = runs[0].warm_up
+  expect nuts.report(runs).shared_streams.is_empty()
+}
