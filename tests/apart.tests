@@ -67,3 +67,69 @@ test "only the farthest chain is named, though it pushes the others' shares past
   expect apart_warnings([ten_from(1), ten_from(1), ten_from(101), ten_from(1)])
     == ["Chain 2 is apart from the rest in parameter 0: its share is 1.000."]
 }
+
+// The ticket's rule, one pair at a time: a point for each that the chain ties, and two if it's
+// greater.
+fn points_won(chain: Int, chains: [List<F64>]) -> Int {
+  var points = 0
+  for other, rivals in chains {
+    if other == chain { continue }
+    for value in chains[chain] {
+      points += rivals.sum(rival => if value > rival { 2 } else if value == rival { 1 } else { 0 })
+    }
+  }
+
+  points
+}
+
+fn expected_warning(parameter: Int, chains: [List<F64>]) -> Text? {
+  most = 2 * chains[0].size * chains[0].size * (chains.size - 1)
+  won = List.filled_by(chains.size, chain => points_won(chain, chains))
+  if not won.any(points => 100 * points > 65 * most or 100 * points < 35 * most) { return none }
+  distances = won.map(points => (2 * points - most).abs())
+  chain = try distances.find(try distances.max())
+  share = (F64(won[chain]) / F64(most)).to_fixed(3)
+  "Chain {chain} is apart from the rest in parameter {parameter}: its share is {share}."
+}
+
+// The zeros tie. The values near them don't, though they vanish if they're scaled with the largest.
+const ladder: List<F64> = [-1e300, -1, -1e-300, -0.0, 0, 5e-324, 1e-300, 2e-300, 1, 1e300]
+
+type Rungs = Int where 1 <= it <= 8
+
+// With one rung, every chain is constant.
+test "the chain that's named for each parameter is the one that counting every pair gives" (
+  seed: u8,
+  rungs: Rungs,
+) {
+  (count, length) = each((1, 5), (2, 4), (2, 10), (3, 7), (5, 20), (20, 5))
+  var rng = random.new(seed)
+  chains = List.filled_by(count, _ => {
+    lowest = List.filled_by(3, _ => rng.below(ladder.size - rungs + 1))
+    List.filled_by(length, _ => lowest.map(low => ladder[low + rng.below(rungs)]))
+  })
+
+  expected = [0, 1, 2].filter_map(parameter => {
+    expected_warning(parameter, chains.map(points => points.map(point => point[parameter])))
+  })
+
+  expect report_on(chains).warnings().filter(text => text.contains("apart")) == expected
+}
+
+type Count = Int where 3 <= it <= 200
+
+// A gap of one standard deviation gives a share of 0.76, give or take 0.02 with 200 draws.
+test "a chain that's a standard deviation off is named, however many others there are" (
+  count: Count,
+  place: u8,
+  is_above: Bool,
+) {
+  var rng = random.new(count)
+  var chains = List.filled_by(count, _ => List.filled_by(200, _ => rng.normal()))
+  odd = Int(place) % count
+  for edit value in chains[odd] {
+    value += if is_above { 1.0 } else { -1.0 }
+  }
+
+  expect apart_warnings(chains) is [warning] and warning.starts_with("Chain {odd} is apart")
+}
