@@ -37,8 +37,8 @@ It prints `The rate is about 0.15.` Write the density in the parameters' own uni
 | `chain.sample(density, count)` | Finishes any warm-up, makes `count` draws, and returns a `Run` with `warm_up` and `draws`. |
 | `chain.next(density)` | Makes one `Draw`, which may be part of warm-up. `run.add(draw)` puts it in the right list. |
 | `run.values(parameter)` | One parameter's draws after warm-up. |
-| `nuts.report(runs)` | Summarizes each parameter over all the chains, lists each divergence with its chain, draw, cause and point, and names any chains that are stuck or share a random stream. |
-| `report.warnings()` | Describes divergences after warm-up, draws that hit the depth limit, chains that are stuck or share a random stream, a split, folded or rank R-hat over 1.01, and fewer than 100 effective draws for each chain. |
+| `nuts.report(runs)` | Summarizes each parameter over all the chains, lists each divergence with its chain, draw, cause and point, and names any chains that are stuck, are apart or share a random stream. |
+| `report.warnings()` | Describes divergences after warm-up, draws that hit the depth limit, chains that are stuck, are apart or share a random stream, a split, folded or rank R-hat over 1.01, and fewer than 100 effective draws for each chain. |
 | `nuts.summarize(chains)` | The mean, standard deviation, standard error, split, folded and rank R-hats, and effective sample size of any quantity. |
 
 | Setting | Default | What it does |
@@ -49,9 +49,11 @@ It prints `The rate is about 0.15.` Write the density in the parameters' own uni
 | `max_energy_error` | 1000 | A trajectory diverges if its energies are further apart than this. |
 | `step_size` | 1 | Where tuning starts. Each `Parameter` has a starting `scale` too. |
 
-The diagnostics can expose poor mixing, but never prove convergence. Run several chains from different starts. R-hat averages over them, so dozens of good chains can hide one that's a whole standard deviation off. Divergences after warm-up mean that the chain may be missing part of the distribution, and dropping those draws doesn't mend that.
+The diagnostics can expose poor mixing, but never prove convergence. Run several chains from different starts. Divergences after warm-up mean that the chain may be missing part of the distribution, and dropping those draws doesn't mend that.
 
 **Give each chain its own random stream.** Chains whose generators began in the same state aren't independent, whatever their starts and settings, so the standard error is too small. `report.shared_streams` lists each such group, and there's a warning for each. That includes a run that's listed twice, a chain and its copy, and two stretches of one chain, however they were drawn, saved or resumed. Generators that began in different states aren't compared further, even if one is just a few numbers ahead of the other. The stream is unknown for draws that are built by hand, and for chains and runs that were saved before this package recorded streams, so those are never named.
+
+**Each chain is judged against the rest,** since R-hat averages over the chains, and dozens of good ones can hide a bad one. For one parameter, pair each of a chain's draws after warm-up with each such draw of all the other chains. The chain's *share* is the fraction of pairs in which its own value is greater, with ties counting half. It's *apart* if its share is over 0.65 or under 0.35, and a lone chain never is. For each parameter with a chain that's apart, `report.apart_chains` lists the one whose share is farthest from a half, or the first of those that tie, and a warning names it. For a normal parameter the limit is a gap of about 0.55 standard deviations, and a smaller gap can pass. `summarize` doesn't make this test.
 
 ## Stopping and resuming
 A `Chain` holds its random stream and the state of its warm-up, and can be saved as bytes or JSON after any draw. So can a `Run`. With `import bytes`:
@@ -88,7 +90,7 @@ The second and third are for a density that always gives the same answer at the 
 - A report lists every divergent draw in its runs, even in one that was resumed and appended to. Its counts of those, and of draws that are marked as hitting the depth limit, are exact. That the right draws get that mark is only tested.
 - A report is never refused for runs that have the same number of draws, at least 4, with the same number of finite values in each.
 - If a parameter never moves in some chain, that chain is listed as stuck. That one which moves for only half of its draws is listed, and that a sound one isn't, is only tested.
-- There's a warning exactly when a draw after warm-up diverged or hit the depth limit, a chain is listed as stuck or as sharing a stream, or a parameter lacks split, folded and rank R-hats of at most 1.01 and 100 effective draws for each chain. Working out those figures, and the warnings' words, are only tested.
+- There's a warning exactly when a draw after warm-up diverged or hit the depth limit, a chain is listed as stuck, apart or sharing a stream, or a parameter lacks split, folded and rank R-hats of at most 1.01 and 100 effective draws for each chain. Working out those figures, and the warnings' words, are only tested.
 
 ## What's only tested
 - **Transitions preserve the target.** A plain model works out exact transition probabilities on fixed orbits, which balance to 13 digits, and the sampler's frequencies are compared with them. Its cases include unequal scales, and bounded parameters that depend on each other. Chains that start at exact draws are checked to stay on target, with each kind of bound alone, and with four dependent parameters and the scales from a real warm-up. The demo is compared with numerical integration.

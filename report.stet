@@ -11,6 +11,9 @@ pub fn summarize(chains: [List<F64>]) -> Summary fails BadDraws { diagnostics.su
 // `chain` is the run's place in the list, and `draw` is the draw's index.
 pub data DivergentDraw { chain: Size, draw: Size, divergence: Divergence }
 
+// `share` is how often the chain's value is greater than another chain's, with ties counting half.
+pub data ApartChain { parameter: Size, chain: Size, share: F64 }
+
 pub data Report {
   chains: Size,
   parameters: List<Summary>,
@@ -22,6 +25,9 @@ pub data Report {
   stuck_chains: List<Size> = [],
   // Each group of chains that were started with the same random stream, in order.
   shared_streams: List<List<Size>> = [],
+  // For each parameter, the chain whose share is farthest from a half, if it's outside 0.35 to
+  // 0.65.
+  apart_chains: List<ApartChain> = [],
 }
 
 // Takes one run from each chain. Warm-up draws count only for their divergences.
@@ -61,12 +67,16 @@ pub fn report(runs: [Run]) -> Report fails BadDraws {
     fail BadDraws.unequal_parameters
   }
 
-  var parameters = List<Summary>()
+  var parameters = List<Summary>(), apart_chains = List<ApartChain>()
   for index in 0..first.point.size {
     invariant parameters.size == index
     invariant index == 0 or every run in runs { run.draws.size >= 4 }
 
-    parameters.push(summarize(runs.map(run => run.values(index))))
+    (summary, apart) = diagnostics.examine(runs.map(run => run.values(index)))
+    parameters.push(summary)
+    if apart is some(found) {
+      apart_chains.push(ApartChain { parameter: index, chain: found.chain, share: found.share })
+    }
   }
 
   var divergences = List<DivergentDraw>(), warm_up_divergences = List<DivergentDraw>()
@@ -90,6 +100,7 @@ pub fn report(runs: [Run]) -> Report fails BadDraws {
     depth_limit_hits,
     stuck_chains,
     shared_streams: shared_streams(runs),
+    apart_chains,
   }
 }
 
@@ -168,8 +179,7 @@ const min_effective_draws_per_chain = 100.0
 // Each sign of trouble, as a sentence. Having none doesn't prove that the chains converged.
 pub fn Report.warnings(self) -> List<Text> {
   // The thresholds are written out again, so that a slip in a constant is caught.
-  spec has_no_bad_draws =
-    @divergences.is_empty() and @depth_limit_hits == 0 and @stuck_chains.is_empty()
+  spec has_no_bad_draws = @divergences.is_empty() and @depth_limit_hits == 0
 
   spec has_mixed = every summary in @parameters {
     summary.r_hat <= 1.01
@@ -178,7 +188,10 @@ pub fn Report.warnings(self) -> List<Text> {
       and summary.effective_sample_size >= 100.0 * F64(@chains)
   }
 
-  claim result.is_empty() == (has_no_bad_draws and has_mixed and @shared_streams.is_empty())
+  spec has_no_bad_chains =
+    @stuck_chains.is_empty() and @shared_streams.is_empty() and @apart_chains.is_empty()
+
+  claim result.is_empty() == (has_no_bad_draws and has_no_bad_chains and has_mixed)
 
   var warnings = List<Text>()
   if @divergences.first() is some(first) {
@@ -209,6 +222,11 @@ pub fn Report.warnings(self) -> List<Text> {
 
   for chains in @shared_streams {
     warnings.push("Chains {in_words(chains)} share a random stream.")
+  }
+
+  for found in @apart_chains {
+    which = "Chain {found.chain} is apart from the rest in parameter {found.parameter}"
+    warnings.push("{which}: its share is {found.share.to_fixed(3)}.")
   }
 
   warnings

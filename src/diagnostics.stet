@@ -1,6 +1,7 @@
 // Split R-hat and effective sample size, as in Gelman and others' Bayesian Data Analysis, third
 // edition, with Geyer's initial monotone sequence to cut off the autocorrelations.
 import math
+import ./apart { Apart }
 import ./autocovariance { mean_autocovariance }
 
 // What some chains say about one quantity. If nothing varies within any half of a chain, there's no
@@ -33,26 +34,52 @@ BadDraws is Shown {
 }
 
 pub fn summarize(chains: [List<F64>]) -> Summary fails BadDraws {
-  claim succeeds
-    == (chains.size > 0 and every chain in chains {
-      chain.size == chains[0].size >= 4 and every value in chain { value.is_finite() }
-    })
+  claim succeeds == can_be_judged(chains)
 
+  check_draws(chains)
+  summary_of(chains, order_of(chains))
+}
+
+// Also looks for a chain that's apart. Sorting takes much of the time, so the two share it.
+pub fn examine(chains: [List<F64>]) -> (Summary, Apart?) fails BadDraws {
+  claim succeeds == can_be_judged(chains)
+
+  check_draws(chains)
+  order = order_of(chains)
+  (summary_of(chains, order), apart.find(chains, order))
+}
+
+spec fn can_be_judged(chains: [List<F64>]) -> Bool {
+  chains.size > 0 and every chain in chains {
+    chain.size == chains[0].size >= 4 and every value in chain { value.is_finite() }
+  }
+}
+
+fn check_draws(chains: [List<F64>]) fails BadDraws {
   first = chains.first() else fail BadDraws.no_chains
   if chains.any(chain => chain.size != first.size) { fail BadDraws.unequal_lengths }
 
   // Each half needs two draws to have a variance.
   if first.size < 4 { fail BadDraws.too_few_draws }
   if chains.any(chain => chain.any(value => not value.is_finite())) { fail BadDraws.not_finite }
+}
 
-  // Scaling by a power of two is exact, and keeps squares from overflowing or vanishing.
+// The places of all the chains' values, once those are joined, from the least to the greatest.
+fn order_of(chains: [List<F64>]) -> List<Int> {
+  values = chains.join([])
+  List.filled_by(values.size, i => i).sorted_by(i => values[i])
+}
+
+fn summary_of(chains: [List<F64>], order: [Int]) -> Summary {
+  // Scaling by a power of two keeps the order, and keeps squares from overflowing or vanishing.
+  // It's exact, except for values so much smaller than the largest that they underflow.
   var largest = 0.0
   for chain in chains {
     for value in chain { largest = max(largest, value.abs()) }
   }
 
   (_, exponent) = largest.frexp()
-  scaled = summarize_scaled(chains.map(chain => chain.map(value => value.ldexp(-exponent))))
+  scaled = summarize_scaled(chains.map(chain => chain.map(value => value.ldexp(-exponent))), order)
   Summary {
     ..scaled,
     mean: scaled.mean.ldexp(exponent),
@@ -61,7 +88,7 @@ pub fn summarize(chains: [List<F64>]) -> Summary fails BadDraws {
   }
 }
 
-fn summarize_scaled(chains: [List<F64>]) -> Summary {
+fn summarize_scaled(chains: [List<F64>], order: [Int]) -> Summary {
   pooled = Moments.of(chains.join([]))
   halves = Halves.of(chains)
   var summary = Summary {
@@ -79,7 +106,7 @@ fn summarize_scaled(chains: [List<F64>]) -> Summary {
   summary.standard_error = (pooled.variance / summary.effective_sample_size).sqrt()
   summary.r_hat = halves.r_hat()
   summary.folded_r_hat = folded_r_hat(chains)
-  ranks = ranks_of(chains)
+  ranks = ranks_of(chains, order)
   summary.rank_r_hat = max(Halves.of(ranks).r_hat(), folded_r_hat(ranks))
   summary
 }
@@ -90,9 +117,8 @@ fn folded_r_hat(chains: [List<F64>]) -> F64 {
 }
 
 // Each draw's place among those of all the chains. Draws that tie share the mean of their places.
-fn ranks_of(chains: [List<F64>]) -> List<List<F64>> {
+fn ranks_of(chains: [List<F64>], order: [Int]) -> List<List<F64>> {
   values = chains.join([])
-  order = List.filled_by(values.size, i => i).sorted_by(i => values[i])
   var ranks = List.filled(values.size, 0.0), below = 0
   for tied in order.chunks_by(i => values[i]) {
     for i in tied { ranks[i] = F64(below) + F64(tied.size + 1) / 2.0 }

@@ -25,8 +25,8 @@ test "a case that was worked by hand" {
 }
 
 test "draws are ranked across the chains, and those that tie share their places" {
-  expect ranks_of([[5, 0, 9, 5], [-0.0, 5, -7, 1e300]])
-    == [[5.0, 2.5, 7.0, 5.0], [2.5, 5.0, 1.0, 8.0]]
+  chains: List<List<F64>> = [[5, 0, 9, 5], [-0.0, 5, -7, 1e300]]
+  expect ranks_of(chains, order_of(chains)) == [[5.0, 2.5, 7.0, 5.0], [2.5, 5.0, 1.0, 8.0]]
 }
 
 test "the effective sample size of an autoregressive series is what theory says" {

@@ -1,5 +1,5 @@
 // R-hat averages over the chains, so a report also judges each chain against all of the others.
-import nuts { Chain, Draw, Parameter, Report, Run }
+import nuts { ApartChain, Chain, Draw, Parameter, Report, Run }
 import random
 
 fn normal(mean: F64, x: [F64], edit gradient: [F64]) -> F64 {
@@ -44,16 +44,29 @@ fn report_on(chains: [List<List<F64>>]) -> Report {
   }))
 }
 
-// The warnings of a chain that's apart, for chains whose one parameter took these values.
+// The same, for chains whose one parameter took these values.
+fn report_on_values(chains: [List<F64>]) -> Report {
+  report_on(chains.map(values => values.map(value => List.filled(1, value))))
+}
+
 fn apart_warnings(chains: [List<F64>]) -> List<Text> {
-  report = report_on(chains.map(values => values.map(value => List.filled(1, value))))
-  report.warnings().filter(text => text.contains("apart"))
+  report_on_values(chains).warnings().filter(text => text.contains("apart"))
 }
 
 fn ten_from(first: F64) -> List<F64> { List.filled_by(10, i => first + F64(i)) }
 
 test "shares of exactly 0.65 and 0.35 aren't apart" {
   expect apart_warnings([ten_from(1), List.filled(10, 4.0)]).is_empty()
+}
+
+test "a report lists the chain that's apart, beside its other findings" {
+  level = report_on_values([ten_from(1), List.filled(10, 4.0)])
+  expect level.apart_chains.is_empty() and level.stuck_chains == [1]
+
+  report = report_on_values([ten_from(1), ten_from(1), ten_from(101), ten_from(1)])
+  expect report.apart_chains == [ApartChain { parameter: 0, chain: 2, share: 1 }]
+  expect report.shared_streams.is_empty()
+  expect report.warnings()[0].starts_with("Parameter 0 hasn't mixed")
 }
 
 test "of two chains that are equally far from a half, the first is named" {

@@ -1,0 +1,36 @@
+// Judges each chain against all of the others, since R-hat's average lets many good ones hide it.
+//
+// Pair each of a chain's values with each value of the other chains. Its *lead* is the number of
+// pairs in which its own is greater, less the number in which it's smaller. Its *share*, which
+// counts a tie as half, is then 1/2 + lead / (2 * pairs). Leads are whole numbers, so rounding
+// can't put a chain past the limit, or break a tie between two.
+
+pub data Apart { chain: Size, share: F64 }
+
+// Finds the chain whose share is farthest from a half, if that's over 0.65 or under 0.35. The
+// chains are of equal length, and `order` sorts their values, once those are joined.
+pub fn find(chains: [List<F64>], order: [Int]) -> Apart? {
+  length = chains[0].size
+  pairs = length * (order.size - length)
+  leads = leads_of(chains, order)
+  chain = try farthest(leads, pairs)
+  Apart { chain, share: F64(pairs + leads[chain]) / F64(2 * pairs) }
+}
+
+// This compares each value with those of its own chain too, but such pairs cancel out.
+fn leads_of(chains: [List<F64>], order: [Int]) -> List<Int> {
+  values = chains.join([])
+  var leads = List.filled(chains.size, 0), below = 0
+  for tied in order.chunks_by(i => values[i]) {
+    above = values.size - below - tied.size
+    for i in tied { leads[i / chains[0].size] += below - above }
+    below += tied.size
+  }
+
+  leads
+}
+
+fn farthest(leads: [Int], pairs: Int) -> Size? {
+  chain = try leads.find_max_by(lead => lead.abs())
+  if 10 * leads[chain].abs() > 3 * pairs { chain } else { none }
+}
