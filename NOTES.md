@@ -25,6 +25,7 @@
 - A `target_acceptance` above 0.99 is approached slowly, so 0.999 usually gives 0.993 to 0.998. With one above 0.9, a start that's more than about 1e9 times its `scale` from the bulk may need a longer warm-up.
 - During warm-up, an excessive fall in energy is reported but doesn't stop the trajectory, so that a distant start can come in. Warm-up's draws don't follow the target.
 - Each draw begins by evaluating the density at the chain's own point, and that call counts toward the limit. If the answer is no longer finite, the draw is divergent and the chain stays put.
+- A draw is marked as hitting the depth limit only if the limit stopped it, so not if it turned or diverged in its last doubling. Since a fall in energy doesn't stop a trajectory in warm-up, a draw there can be both divergent and marked.
 - A divergent draw gives the first trouble that its trajectory met.
 - Diagnostics need chains of equal length, with at least 4 draws. A chain of odd length loses its middle draw when it's split, though that draw counts toward its share.
 - If nothing varies within any half of any chain, R-hat is infinite and the effective sample size is 0. That size is never more than n × log10(n) for n draws.

@@ -76,6 +76,7 @@ These hold for calls that return, whatever numbers the density gives. proved.ste
 - A draw's `log_density` is what the density returned for its point.
 - A draw calls the density at most 2^max_depth times, and its `gradient_calls` is the true count.
 - A draw is marked divergent if the density gave a non-finite value or gradient, or if its trajectory's highest and lowest energies are more than `max_energy_error` apart. That the energies are worked out correctly, that an overflowing position is marked too, that sound draws aren't, and which cause and point are given, is only tested.
+- A draw that's marked as hitting the depth limit didn't turn, even in its last doubling, and after warm-up it didn't diverge. One that neither turned nor diverged is always marked. The test for a turn, and which divergent draws of warm-up are marked, are only tested.
 - A call that fails leaves the chain as it was.
 
 **Resuming**
@@ -87,7 +88,7 @@ These hold for calls that return, whatever numbers the density gives. proved.ste
 The second and third are for a density that always gives the same answer at the same point, and for one build of your program.
 
 **Reports**
-- A report lists every divergent draw in its runs, even in one that was resumed and appended to. Its counts of those, and of draws that are marked as hitting the depth limit, are exact. That the right draws get that mark is only tested.
+- A report lists every divergent draw in its runs, even in one that was resumed and appended to. Its counts of those, and of draws that are marked as hitting the depth limit, are exact.
 - A report is never refused for runs that have the same number of draws, at least 4, with the same number of finite values in each.
 - If a parameter never moves in some chain, that chain is listed as stuck. That one which moves for only half of its draws is listed, and that a sound one isn't, is only tested.
 - There's a warning exactly when a draw after warm-up diverged or hit the depth limit, a chain is listed as stuck, apart or sharing a stream, or a parameter lacks split, folded and rank R-hats of at most 1.01 and 100 effective draws for each chain. Working out those figures, and the warnings' words, are only tested.

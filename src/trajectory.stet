@@ -53,6 +53,11 @@ pub data Transition {
   energy_range: EnergyRange,
 }
 
+// Whether any of the tests for a U-turn so far has found one.
+spec fn has_any_span_turned() -> Bool {
+  any Spans.merge returned has_turned { has_turned }
+}
+
 // Moves on from a new particle, whose momentum was drawn from a standard normal.
 pub fn transition<E>(
   take start: Particle,
@@ -74,6 +79,15 @@ pub fn transition<E>(
   claim if succeeds and result.divergence is none { were_answers_finite() }
   claim if succeeds and result.divergence is none {
     result.energy_range.shows_no_error(limits.max_energy_error)
+  }
+
+  // It's marked only if nothing but the limit stopped it, and always if nothing else did.
+  claim if succeeds and result.hit_depth_limit {
+    not has_any_span_turned() and (result.divergence is none or limits.follows_falls)
+  }
+
+  claim if succeeds and result.divergence is none and not has_any_span_turned() {
+    result.hit_depth_limit
   }
 
   // Evaluating the start again costs a call, but leaves a chain with no cache that could go stale.
@@ -183,6 +197,9 @@ fn Trajectory.grow_branch<E>(
   }
 
   claim if succeeds and @divergence is none { old @divergence is none and were_answers_finite() }
+  claim if succeeds and result { not has_any_span_turned() }
+  claim if succeeds and not result { @divergence is not none or has_any_span_turned() }
+
   claim identical(@limits, old @limits)
   claim @energy_range.low <= old @energy_range.low and old @energy_range.high <= @energy_range.high
   claim if succeeds and @divergence is none and size > 0 {

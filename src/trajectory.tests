@@ -46,6 +46,29 @@ test "a trajectory that never turns stops at the depth limit" (seed: u8) {
   expect moved.hit_depth_limit and moved.gradient_calls == 1 << depth
 }
 
+// With a depth of 3, calls 5 to 8 are the last doubling's. Only a fall in warm-up doesn't stop one.
+test "a trajectory that diverges in its last doubling isn't marked, unless it would have gone on" (
+  seed: u8,
+) {
+  (height, follows_falls, is_marked) = each(
+    (F64.nan(), false, false),
+    (F64.nan(), true, false),
+    (-2000.0, false, false),
+    (-2000.0, true, false),
+    (2000.0, false, false),
+    (2000.0, true, true),
+  )
+
+  first_bad_call = each(5..=8)
+  var calls = 0
+  moved = launch(seed, 1, 3, (_, edit _gradient) => {
+    calls += 1
+    if calls >= first_bad_call { height } else { 0.0 }
+  }, follows_falls)
+
+  expect moved.divergence is not none and moved.hit_depth_limit == is_marked
+}
+
 test "a rise or a fall in energy diverges once it's over the limit" (seed: u8) {
   (jump, diverges) = each((-1001.0, true), (-1000.0, false), (1000.0, false), (1001.0, true))
   moved =

@@ -161,6 +161,13 @@ fn moves_from(start: Int, orbit: [State], case: Case) -> List<F64> {
   total
 }
 
+// The chance that nothing stops a trajectory but the depth limit. Each window of that many states
+// that holds the start is as likely as any other.
+fn chance_of_depth_limit(orbit: [State], case: Case) -> F64 {
+  windows = List.filled_by(reach + 1, behind => middle - behind)
+  F64(windows.count(low => is_sound(orbit[low..=low + reach], case))) / F64(windows.size)
+}
+
 test "in the model, as much probability flows into a state as the target gives it" {
   case = each(cases)
   orbit = orbit_around(start_from(u8(each(0..8)), case), case.step)
@@ -173,7 +180,7 @@ test "in the model, as much probability flows into a state as the target gives i
   expect (inflow / weight([orbit[middle]]) - 1.0).abs() < 1e-13
 }
 
-test "the sampler moves to each state as often as the model says" {
+test "the sampler moves to each state, and hits the depth limit, as often as the model says" {
   case = each(cases)
   seed = u8(each(0..8))
   start = start_from(seed, case)
@@ -183,7 +190,7 @@ test "the sampler moves to each state as often as the model says" {
   limits = Limits { max_depth, max_energy_error: case.max_energy_error }
   grounds = orbit.map(state => state.ground())
   trials = 3000
-  var rng = random.stream(seed, 1), counts = List.filled(orbit.size, 0)
+  var rng = random.stream(seed, 1), counts = List.filled(orbit.size, 0), hits = 0
   for _ in 0..trials {
     particle =
       Particle.new([start.x, start.y], [start.px * case.scales.0, start.py * case.scales.1])
@@ -198,11 +205,15 @@ test "the sampler moves to each state as often as the model says" {
     chosen = moved.site.point
     at = grounds.find_where(ground => (ground.a - chosen[0]).hypot(ground.b - chosen[1]) < 1e-9)
     counts[at else panic("the sampler left the orbit")] += 1
+    if moved.hit_depth_limit { hits += 1 }
   }
 
-  for i, chance in moves_from(middle, orbit, case) {
-    expected = F64(trials) * chance
-    spread = (expected * (1.0 - chance)).sqrt()
-    expect (F64(counts[i]) - expected).abs() <= 4.5 * spread + if chance > 0.0 { 1.0 } else { 0.0 }
-  }
+  for i, chance in moves_from(middle, orbit, case) { expect is_likely(counts[i], trials, chance) }
+  expect is_likely(hits, trials, chance_of_depth_limit(orbit, case))
+}
+
+fn is_likely(count: Int, trials: Int, chance: F64) -> Bool {
+  expected = F64(trials) * chance
+  spread = (expected * (1.0 - chance)).sqrt()
+  (F64(count) - expected).abs() <= 4.5 * spread + if chance > 0.0 { 1.0 } else { 0.0 }
 }

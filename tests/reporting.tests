@@ -105,6 +105,15 @@ test "draws that stop at the depth limit are counted" {
     and report.warnings()[0] == "2,000 draws stopped at max_depth."
 }
 
+test "draws that turn in their last doubling aren't counted, though they use every call" {
+  settings = Settings { warm_up_draws: 0, step_size: 1, max_depth: 2 }
+  var chain = Chain.new([Parameter { start: 0.5 }], bowl, random.stream(2027, 0), settings)
+  run = chain.sample(bowl, 1000)
+  expect run.draws.count(draw => draw.gradient_calls == 4) == 667
+  expect not run.draws.any(draw => draw.hit_depth_limit)
+    and nuts.report([run]).warnings().is_empty()
+}
+
 test "warm-up draws that stop at the depth limit aren't counted" {
   runs = runs_from([0, 1], bowl, Settings { max_depth: 2 })
   expect runs[0].warm_up.any(draw => draw.hit_depth_limit)
