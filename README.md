@@ -72,6 +72,7 @@ These hold for calls that return, whatever numbers the density gives. proved.ste
 **Draws**
 - Every draw, and every point that the density is asked about, is strictly inside the bounds.
 - A chain starts with the step size, scales, settings and random stream that you gave it. That it starts at your `start`, and that a sound start is accepted, is only tested.
+- Each draw from `next`, and each after warm-up from `sample`, records the state that its chain's generator began in. A chain whose stream is unknown never gains one.
 - Each draw makes one transition from where the chain is, and gives it the chain's tuning and limits. Once warm-up is over, the step size and the scales never change.
 - A draw's `log_density` is what the density returned for its point.
 - A draw calls the density at most 2^max_depth times, and its `gradient_calls` is the true count.
@@ -91,6 +92,7 @@ The second and third are for a density that always gives the same answer at the 
 - A report lists every divergent draw in its runs, even in one that was resumed and appended to. Its counts of those, and of draws that are marked as hitting the depth limit, are exact.
 - A report is never refused for runs that have the same number of draws, at least 4, with the same number of finite values in each.
 - If a parameter never moves in some chain, that chain is listed as stuck. That one which moves for only half of its draws is listed, and that a sound one isn't, is only tested.
+- If two runs' draws after warm-up record the same stream, they're listed in a group together. Each group is all the runs that have some one stream, in order, and has at least two. That no group is listed twice, and that each gets its own warning, is only tested.
 - There's a warning exactly when a draw after warm-up diverged or hit the depth limit, a chain is listed as stuck, apart or sharing a stream, or a parameter lacks split, folded and rank R-hats of at most 1.01 and 100 effective draws for each chain. Working out those figures, and the warnings' words, are only tested.
 
 ## What's only tested

@@ -5,7 +5,7 @@
 // parameters' own units, since the package adds the Jacobian for any bounds.
 pub module
 
-part report
+part report, streams
 
 import bytes { Bytes }
 import json { Json }

@@ -61,6 +61,9 @@ pub fn report(runs: [Run]) -> Report fails BadDraws {
     }
   }
 
+  // Chains that share a stream are named together, and no others are.
+  claim if succeeds { names_sharers(result.shared_streams, runs) }
+
   first_run = runs.first() else fail BadDraws.no_chains
   first = first_run.draws.first() else fail BadDraws.too_few_draws
   if runs.any(run => run.draws.any(draw => draw.point.size != first.point.size)) {
@@ -102,21 +105,6 @@ pub fn report(runs: [Run]) -> Report fails BadDraws {
     shared_streams: shared_streams(runs),
     apart_chains,
   }
-}
-
-// Every draw is looked at, since a run can be put together from draws of any origin.
-fn shared_streams(runs: [Run]) -> List<List<Size>> {
-  var users = Map<Stream, List<Size>>()
-  for chain, run in runs {
-    for draw in run.draws {
-      stream = draw.stream else continue
-      edit chains = users.get_or_insert(stream, [])
-      if chains.last() != chain { chains.push(chain) }
-    }
-  }
-
-  // Runs that share several streams are still one group.
-  Set.of(users.values().filter(chains => chains.size > 1)).keys()
 }
 
 // R-hat averages over the chains, so a few dozen good ones hide one that's stuck. `summarize` can't
