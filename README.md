@@ -93,12 +93,14 @@ The second and third are for a density that always gives the same answer at the 
 - A report is never refused for runs that have the same number of draws, at least 4, with the same number of finite values in each.
 - If a parameter never moves in some chain, that chain is listed as stuck. That one which moves for only half of its draws is listed, and that a sound one isn't, is only tested.
 - If two runs' draws after warm-up record the same stream, they're listed in a group together. Each group is all the runs that have some one stream, in order, and has at least two. That no group is listed twice, and that each gets its own warning, is only tested.
+- Given the counts of pairs, a chain is picked as apart exactly when some share is over 0.65 or under 0.35, and it's the first of those farthest from a half. Counting the pairs, and listing that chain with its parameter and share, are only tested.
 - There's a warning exactly when a draw after warm-up diverged or hit the depth limit, a chain is listed as stuck, apart or sharing a stream, or a parameter lacks split, folded and rank R-hats of at most 1.01 and 100 effective draws for each chain. Working out those figures, and the warnings' words, are only tested.
 
 ## What's only tested
 - **Transitions preserve the target.** A plain model works out exact transition probabilities on fixed orbits, which balance to 13 digits, and the sampler's frequencies are compared with them. Its cases include unequal scales, and bounded parameters that depend on each other. Chains that start at exact draws are checked to stay on target, with each kind of bound alone, and with four dependent parameters and the scales from a real warm-up. The demo is compared with numerical integration.
 - **Warm-up** finds scales from 1e-30 to 1e15, and comes in from a million standard deviations away. On normal targets it ends with much the same step in all those cases, for a `target_acceptance` from 0.65 to 0.999. Above 0.9, starts that are over 1e9 away are given 4000 draws to do it.
 - **The diagnostics** match a plain version of the textbook's formulas, a case worked by hand and the theory for autoregressive series. They warn of chains that are stuck or slow, and of ones that are drifting, apart or too narrow, even if the values are skewed, heavy-tailed or tied.
+- **The chain that's named as apart** is the one that a plain count of every pair gives, even with ties, constant chains and values from 5e-324 to 1e300. One that's a standard deviation off is named among 3 to 200 chains.
 - **A chain that the first release saved** is still read, and goes on to make the same draws, up to rounding. A run that was saved with no stream is still read too.
 
 ## What's checked at run time

@@ -31,6 +31,18 @@ fn leads_of(chains: [List<F64>], order: [Int]) -> List<Int> {
 }
 
 fn farthest(leads: [Int], pairs: Int) -> Size? {
+  claim (result is not none) == any lead in leads { is_apart(lead, pairs) }
+  claim if result is some(chain) {
+    is_apart(leads[chain], pairs)
+      and (every lead in leads { lead.abs() <= leads[chain].abs() })
+      and every lead in leads[..chain] { lead.abs() < leads[chain].abs() }
+  }
+
   chain = try leads.find_max_by(lead => lead.abs())
   if 10 * leads[chain].abs() > 3 * pairs { chain } else { none }
+}
+
+// Whether the share, which is (pairs + lead) / (2 * pairs), is over 0.65 or under 0.35.
+spec fn is_apart(lead: Int, pairs: Int) -> Bool {
+  100 * (pairs + lead) > 65 * (2 * pairs) or 100 * (pairs + lead) < 35 * (2 * pairs)
 }

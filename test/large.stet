@@ -33,8 +33,29 @@ fn long_unmixed_chains() {
   if not (size < 10.0) { fail Wrong { what: "the effective sample size is {size}" } }
 }
 
+// Counting each pair of draws, or comparing each pair of chains, would take far too long here.
+fn report_on_many(count: Size, length: Size) {
+  var runs = List.filled_by(count, index => {
+    rng = random.stream(1, index % (count - 1))
+    var chain = Chain.new([Parameter { start: 0 }], bowl, rng, Settings { warm_up_draws: 0 })
+    chain.sample(bowl, length)
+  })
+
+  for edit draw in runs[2].draws { draw.point[0] += 100.0 }
+  report = nuts.report(runs)
+  if report.shared_streams != [[0, count - 1]] {
+    fail Wrong { what: "the shared streams are {report.shared_streams}" }
+  }
+
+  if not (report.apart_chains is [found] and found.chain == 2 and found.share == 1.0) {
+    fail Wrong { what: "the chains that are apart are {report.apart_chains}" }
+  }
+}
+
 fn main() {
   many_parameters()
   deep_trajectory()
   long_unmixed_chains()
+  report_on_many(4, 250_000)
+  report_on_many(100_000, 10)
 }
