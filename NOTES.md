@@ -1,10 +1,7 @@
 # Notes
 
 ## Open questions about the spec
-- **What is an "excessive energy error"?** Here it's a gap of more than `max_energy_error` (1000 by default) between the highest and the lowest energy on a trajectory. The usual rule counts only a rise from the starting energy. That depends on where the trajectory began, so it doesn't quite preserve the target, which the spec asks for.
-- **Which split R-hat and effective sample size?** Here they're the classic ones, on the values themselves and not on their ranks. A folded R-hat is given beside them, since the classic one passes a chain that's stuck near the others' mean. So is a rank R-hat, since both pass skewed or heavy-tailed chains that never met. It's the worse of the two on plain ranks, where Stan turns the ranks into normal scores, so its figures differ a little.
-- **Should a very distant bound be refused?** One that's 1e13 to 1e14 standard deviations away puts the draws on a coarse grid, with no warning: at 7e13, 4,000 draws took 30 values. The mean and the deviation were still right, but quantiles can't be. Measuring positions from the start would keep the digits, but would change what a saved chain holds.
-- **Should a saved chain have a checksum?** Without one, most changes of one bit read back as another valid chain, whose bounds or settings may differ. Adding one would change the saved format.
+- **Should a warm-up draw whose energy fell too far lose its mark for the depth limit?** The ticket says that a draw which diverged in its last doubling isn't marked, and also that every draw is as before. In warm-up such a fall is reported but doesn't stop the trajectory, so if the limit then does, the draw is both divergent and marked, as it always was. No report counts that mark.
 
 ## Rules that must always hold
 1. After warm-up, my draws come from the distribution that I gave, whether or not its parameters have bounds.
@@ -23,13 +20,14 @@
 - A warm-up of 1000 draws tunes only the step size for 75, then estimates the scales in windows of 25, 50, 100, 200 and 450, and fits the step size in the last 100. Other lengths follow the same pattern, and one of under 46 draws leaves the scales alone.
 - If a window ends with the step size far too small, its search starts over from a step of at least one scale. So a few draws may diverge late in warm-up too.
 - A `target_acceptance` above 0.99 is approached slowly, so 0.999 usually gives 0.993 to 0.998. With one above 0.9, a start that's more than about 1e9 times its `scale` from the bulk may need a longer warm-up.
+- An energy error is the gap between the highest and the lowest energy on a trajectory. The usual rule counts only a rise from the starting energy, which doesn't quite preserve the target.
 - During warm-up, an excessive fall in energy is reported but doesn't stop the trajectory, so that a distant start can come in. Warm-up's draws don't follow the target.
 - Each draw begins by evaluating the density at the chain's own point, and that call counts toward the limit. If the answer is no longer finite, the draw is divergent and the chain stays put.
-- A draw is marked as hitting the depth limit only if the limit stopped it, so not if it turned or diverged in its last doubling. Since a fall in energy doesn't stop a trajectory in warm-up, a draw there can be both divergent and marked.
+- A draw is marked as hitting the depth limit only if the limit stopped it, so not if it turned or diverged in its last doubling.
 - A divergent draw gives the first trouble that its trajectory met.
+- Split R-hat and the effective sample size are the classic ones, on the values themselves. The folded R-hat is that of the distances from the mean. The rank R-hat is the worse of those two on plain ranks, where Stan turns the ranks into normal scores, so its figures differ a little.
 - Diagnostics need chains of equal length, with at least 4 draws. A chain of odd length loses its middle draw when it's split, though that draw counts toward its share.
 - If nothing varies within any half of any chain, R-hat is infinite and the effective sample size is 0. That size is never more than n × log10(n) for n draws.
 - A chain is stuck if some parameter has one value throughout the first or the last half of its draws. Only a report tests for that. `summarize` doesn't, since a quantity such as a rare event may rightly be constant in one chain.
 - Each draw records its chain's stream, and a report compares those of the draws after warm-up. A run that was spliced from several chains has each one's stream, so it may be in several groups. Groups are listed in order of their first chains, and none is listed twice.
 - Warnings of shared streams, and then of chains that are apart, come after all the others.
-- A value keeps about 14 digits of its distance from its bound, or from the middle of two. So leave out a bound that you don't have: one such as -1e30 rounds away every value of ordinary size, the start included, and the report then warns that the parameter hasn't mixed.

@@ -30,6 +30,8 @@ fn main() {
 
 It prints `The rate is about 0.15.` Write the density in the parameters' own units, since the package adds the Jacobian for their bounds. The gradient starts as zeros. demo/main.stet fits a dosing model with four parameters, and `stet build demo/main.stet -o tmp/demo && tmp/demo` runs it.
 
+**Leave out a bound that you don't have,** and don't put a very distant one in its place. It isn't refused, but a value keeps only about 14 digits of its distance from its bound, or from the middle of two. So a bound that's 1e13 to 1e14 standard deviations away puts the draws on a coarse grid, with no warning: at 7e13, 4,000 draws took 30 values. One such as -1e30 rounds away every value of ordinary size, the start included, and the report then warns that the parameter hasn't mixed.
+
 ## The calls
 | Call | What it does |
 |-|-|
@@ -65,6 +67,8 @@ run.append(resumed.sample(density, 500))
 ```
 
 With the same density, and the same releases of Stet and of this package, those are exactly the draws that an unbroken chain would have made. A density may also fail, say to cancel a run. Its failure comes out of `sample` or `next`, and the chain is as it was before that call.
+
+Chains and runs that were saved before streams were recorded are still read. But a release from before then can't read the bytes that this one saves, and drops the stream from its JSON.
 
 ## What's proved
 These hold for calls that return, whatever numbers the density gives. proved.stet has the density that they're proved for, which can answer anything or fail. The proofs see the density's calls through one helper, and that nothing goes round it is only tested.
@@ -104,4 +108,4 @@ The second and third are for a density that always gives the same answer at the 
 - **A chain that the first release saved** is still read, and goes on to make the same draws, up to rounding. A run that was saved with no stream is still read too.
 
 ## What's checked at run time
-A saved chain's sizes, tuning, bounds and random state are checked as it's read, but it has no checksum. Some indexes and counts are checked as they're used, and after each draw the random state is checked not to be all zeros, which the generator never makes it. Nothing checks that your gradient is right: a wrong one makes sampling slow or divergent.
+A saved chain's sizes, tuning, bounds and random state are checked as it's read, but it has no checksum, so a damaged one may read back as another valid chain. Some indexes and counts are checked as they're used, and after each draw the random state is checked not to be all zeros, which the generator never makes it. Nothing checks that your gradient is right: a wrong one makes sampling slow or divergent.
