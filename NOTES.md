@@ -1,29 +1,33 @@
 # Notes
 
 ## Open questions about the spec
-- **Should a warm-up draw whose energy fell too far lose its mark for the depth limit?** The ticket says that a draw which diverged in its last doubling isn't marked, and also that every draw is as before. In warm-up such a fall is reported but doesn't stop the trajectory, so if the limit then does, the draw is both divergent and marked, as it always was. No report counts that mark.
+None.
 
 ## Rules that must always hold
-1. After warm-up, my draws come from the distribution that I gave, whether or not its parameters have bounds.
+1. After warm-up, my draws come from the distribution that I gave, whether or not its parameters have bounds, and whatever correlations were learned or given.
 2. No draw is on or outside my bounds, and my density is never asked about such a point.
-3. Once warm-up is over, the step size and the scales never change.
+3. Once warm-up is over, the step size, the scales and the correlations never change.
 4. If I stop a chain and resume it, I get the same draws as if I had never stopped.
 5. I'm told of every trajectory that met a non-finite value or an excessive energy error.
 6. No draw calls my density more than 2^max_depth times.
 7. Chains that are stuck, drifting or centered in different places don't get good diagnostics.
 8. If two of my chains were started with the same random stream, I'm told, and I'm never told so of chains that weren't. A stream that's unknown is never named.
 9. However many chains I run, I'm warned if one is apart from the rest, by the rule in README.md.
+10. Whatever my density does, any correlations that a chain shows are ones that a new chain would accept.
+11. If I don't ask for correlations, every draw is as it was before they could be learned or given.
 
 ## Other rules that a user would notice
 - A parameter with one bound is sampled as the log of its distance from it, and one with two as its log odds. A trajectory that comes so near a bound that the value rounds to it is divergent.
-- The scales are one number for each parameter. Correlations aren't learned, so strong ones cost more gradient calls.
-- A warm-up of 1000 draws tunes only the step size for 75, then estimates the scales in windows of 25, 50, 100, 200 and 450, and fits the step size in the last 100. Other lengths follow the same pattern, and one of under 46 draws leaves the scales alone.
+- Correlations are learned only if the setting for that is on, in the same windows and the same terms as the scales. Poor evidence never makes a chain fail: warm-up learns what it can, or keeps what it had.
+- A table that's given reads back exactly until warm-up changes it. With the setting off, warm-up keeps it and the scales, and tunes only the step size.
+- A table is refused, at the start or in a saved chain, unless it has a row and a column for each parameter, is finite and exactly symmetric, has exactly 1 all down its diagonal, and is positive definite.
+- A warm-up of 1000 draws tunes only the step size for 75, then estimates the scales in windows of 25, 50, 100, 200 and 450, and fits the step size in the last 100. Other lengths follow the same pattern, and one of under 46 draws leaves the scales and the correlations alone.
 - If a window ends with the step size far too small, its search starts over from a step of at least one scale. So a few draws may diverge late in warm-up too.
 - A `target_acceptance` above 0.99 is approached slowly, so 0.999 usually gives 0.993 to 0.998. With one above 0.9, a start that's more than about 1e9 times its `scale` from the bulk may need a longer warm-up.
 - An energy error is the gap between the highest and the lowest energy on a trajectory. The usual rule counts only a rise from the starting energy, which doesn't quite preserve the target.
 - During warm-up, an excessive fall in energy is reported but doesn't stop the trajectory, so that a distant start can come in. Warm-up's draws don't follow the target.
 - Each draw begins by evaluating the density at the chain's own point, and that call counts toward the limit. If the answer is no longer finite, the draw is divergent and the chain stays put.
-- A draw is marked as hitting the depth limit only if the limit stopped it, so not if it turned or diverged in its last doubling.
+- A draw is marked as hitting the depth limit only if the limit stopped it, so not if it turned or diverged in its last doubling. But a warm-up draw whose energy fell too far, and which the limit then stopped, keeps both marks.
 - A divergent draw gives the first trouble that its trajectory met.
 - Split R-hat and the effective sample size are the classic ones, on the values themselves. The folded R-hat is that of the distances from the mean. The rank R-hat is the worse of those two on plain ranks, where Stan turns the ranks into normal scores, so its figures differ a little.
 - Diagnostics need chains of equal length, with at least 4 draws. A chain of odd length loses its middle draw when it's split, though that draw counts toward its share.
