@@ -123,6 +123,21 @@ test "a run that was saved with no stream is read as it was, and no stream is na
   expect not nuts.report([run, run]).warnings().any(text => text.contains("stream"))
 }
 
+// The last release without correlations saved these 70 draws into `started(2)`'s warm-up. Don't
+// make them again.
+const streamed_json: [u8] = embed "golden/chain_with_stream.json"
+const streamed_bytes: [u8] = embed "golden/chain_with_stream.bin"
+
+test "a chain that was saved in warm-up before there were correlations makes the draws it did" {
+  var chain = json.decode<Chain>(streamed_json)
+  expect bytes.try_decode<Chain>(streamed_bytes) == chain
+  run = chain.sample(target, 100)
+  expect run.draws.sum(draw => draw.gradient_calls) == 623
+  for i, value in [-2.0602115817032542, 0.054071017061234475, 0.9980305719241566] {
+    expect (run.draws[99].point[i] - value).abs() < 1e-9
+  }
+}
+
 test "a saved chain that makes no sense is refused" {
   saved = json.encode(started(1))
   (sound, broken) = each(

@@ -32,6 +32,10 @@ test "chains that were all given one stream get one warning, and the same estima
   expect report.parameters[0].mean.to_fixed(5) == "0.15094"
 }
 
+test "the README's example has the mean that it always had" {
+  expect nuts.report(example_runs([0, 1, 2, 3])).parameters[0].mean.to_fixed(6) == "0.154451"
+}
+
 fn example_warnings(streams: [Int]) -> List<Text> { nuts.report(example_runs(streams)).warnings() }
 
 test example_warnings {
