@@ -11,12 +11,15 @@ import bytes { Bytes }
 import json { Json }
 import random { Rng }
 import ./src/bounds { Bounds, is_inside, maps_inside }
+import ./src/correlations as tables
 import ./src/diagnostics
 import ./src/dynamics { Particle }
 import ./src/trajectory { Limits }
 import ./src/warm_up { Tuner }
 
 pub type Cause = dynamics.Cause
+pub type Correlations = tables.Correlations
+pub type BadTable = tables.BadTable
 pub type Divergence = trajectory.Divergence
 pub type Depth = trajectory.Depth
 pub type Tuning = trajectory.Tuning
@@ -34,7 +37,7 @@ pub data Parameter {
 }
 
 pub data Settings {
-  // With 0, the chain keeps the step size and the scales that it was given.
+  // With 0, the chain keeps the step size, the scales and any correlations that it was given.
   warm_up_draws: Size = 1000,
   // A higher target gives smaller steps, which are slower but diverge less. At the customary 0.8,
   // even an exponential distribution diverges about once in a thousand draws.
@@ -48,7 +51,7 @@ pub data Settings {
 }
 
 // Why a chain can't start. Parameters are numbered from 0.
-pub type BadStart = no_parameters | outside_bounds(Int) | diverges(Cause)
+pub type BadStart = no_parameters | outside_bounds(Int) | diverges(Cause) | bad_table(BadTable)
 
 BadStart is Shown {
   fn text(self) -> Text {
@@ -56,6 +59,7 @@ BadStart is Shown {
       :no_parameters => "a chain needs at least one parameter"
       :outside_bounds(index) => "parameter {index} doesn't start strictly between its bounds"
       :diverges(cause) => "at the starting point, {cause}"
+      :bad_table(fault) => "{fault}"
     }
   }
 }
@@ -153,11 +157,14 @@ pub Chain is Bytes, Json { is_saved = true }
 
 // The chain keeps `rng`, so give each chain its own, as `random.stream(seed, index)` does. This
 // calls the density once, to check the starting point.
+//
+// `correlations` has a row and a column for each parameter, in the same terms as the scales.
 pub fn Chain.new<E>(
   parameters: [Parameter],
   density: fn([F64], edit [F64]) -> F64 fails E,
   take rng: Rng,
   settings: Settings = Settings {},
+  correlations: List<List<F64>>? = none,
 ) -> Chain fails BadStart | E {
   claim if succeeds {
     result.bounds.size == parameters.size and every i, parameter in parameters {
@@ -187,11 +194,16 @@ pub fn Chain.new<E>(
     position.push(bounds[index].position_of(parameter.start))
   }
 
+  var checked: Correlations? = none
+  if correlations is some(rows) {
+    checked = Correlations.new(rows, parameters.size) catch fault { fail BadStart.bad_table(fault) }
+  }
+
   var at_rest = Particle.new(position, List.filled(position.size, 0.0))
   if at_rest.evaluate(bounds, density) is some(cause) { fail BadStart.diverges(cause) }
 
   scales: List<F64> = parameters.map(parameter => parameter.scale)
-  tuning = Tuning { step_size: settings.step_size, scales }
+  tuning = Tuning { step_size: settings.step_size, scales, correlations: checked }
   Chain {
     settings,
     tuning,

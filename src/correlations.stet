@@ -1,6 +1,7 @@
 // A table of the correlation of every pair of parameters, which has been checked.
 import bytes { Bytes }
 import json { Json }
+import math
 import ./matrix { Matrix }
 
 // Why a table is refused. Rows and columns are numbered from 0.
@@ -29,8 +30,7 @@ fn entry_name(row: Int, column: Int) -> Text { "the correlation in row {row} and
 
 // The sampler moves by `factor`, which is kept because it takes far longer to find than a draw does
 // to make.
-pub type Correlations { pub readonly rows: Matrix, factor: Matrix }
-  where is_sound(rows, factor), "must be a table that a new chain would accept, with its factor"
+pub type Correlations { pub readonly rows: Matrix, factor: Matrix } where is_sound(rows, factor)
 
 pub Correlations is Equal
 pub Correlations is Bytes, Json
@@ -39,6 +39,21 @@ pub fn Correlations.new(rows: [List<F64>], parameters: Size) -> Correlations fai
   if fault_in(rows, parameters) is some(fault) { fail fault }
   factor = matrix.cholesky(rows) else fail BadTable.not_positive_definite
   Correlations { rows, factor }
+}
+
+// Adds `step` times the force to a momentum. The force is the gradient, in the coordinates in which
+// a normal with these scales and correlations is a standard one.
+pub fn Correlations.kick(self, edit momentum: [F64], step: F64, scales: [F64], gradient: [F64]) {
+  for i, row in @factor {
+    matrix.add_multiple(edit momentum[..row.size], step * (scales[i] * gradient[i]), row)
+  }
+}
+
+// Adds `step` times the velocity to a position, by the transpose of the map that `kick` uses.
+pub fn Correlations.drift(self, edit position: [F64], step: F64, scales: [F64], momentum: [F64]) {
+  for i, row in @factor {
+    position[i] += step * (scales[i] * math.dot(row, momentum[..row.size]))
+  }
 }
 
 fn is_sound(rows: [List<F64>], factor: Matrix) -> Bool {

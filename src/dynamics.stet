@@ -3,6 +3,7 @@ import bytes { Bytes }
 import json { Json }
 import math
 import ./bounds { Bounds, Mapped, is_inside, maps_inside }
+import ./correlations { Correlations }
 
 // What made a trajectory diverge. Parameters are numbered from 0.
 pub type Cause =
@@ -65,7 +66,8 @@ pub spec fn Site.is_within(self, bounds: [Bounds]) -> Bool {
 
 pub spec fn Site.was_answered(self) -> Bool { was_answered(@point, @log_density) }
 
-// The momentum is in units of each parameter's scale, so it's drawn from a standard normal.
+// The momentum is in units of each parameter's scale, with any correlations taken out, so it's
+// drawn from a standard normal.
 pub data Particle { site: Site, momentum: List<F64>, energy: F64, mapped: List<Mapped> }
 
 // Call `evaluate` before you use its energy, or any of its site but the position.
@@ -106,6 +108,7 @@ pub fn Particle.leapfrog<E>(
   edit self,
   step: F64,
   scales: [F64],
+  correlations: Correlations?,
   bounds: [Bounds],
   density: fn([F64], edit [F64]) -> F64 fails E,
 ) -> Cause? fails E {
@@ -120,11 +123,37 @@ pub fn Particle.leapfrog<E>(
   claim call_density.calls.size <= 1
   claim if succeeds { call_density.calls.size == calls_made(result) }
 
-  add_scaled(edit @momentum, step / 2.0, scales, @site.gradient)
-  add_scaled(edit @site.position, step, scales, @momentum)
+  kick(edit @momentum, step / 2.0, scales, correlations, @site.gradient)
+  drift(edit @site.position, step, scales, correlations, @momentum)
   if @update_site(bounds, density) is some(cause) { return cause }
-  add_scaled(edit @momentum, step / 2.0, scales, @site.gradient)
+  kick(edit @momentum, step / 2.0, scales, correlations, @site.gradient)
   @update_energy()
+}
+
+fn kick(
+  edit momentum: [F64],
+  step: F64,
+  scales: [F64],
+  correlations: Correlations?,
+  gradient: [F64],
+) {
+  match correlations {
+    some(tilt) => tilt.kick(edit momentum, step, scales, gradient)
+    none => add_scaled(edit momentum, step, scales, gradient)
+  }
+}
+
+fn drift(
+  edit position: [F64],
+  step: F64,
+  scales: [F64],
+  correlations: Correlations?,
+  momentum: [F64],
+) {
+  match correlations {
+    some(tilt) => tilt.drift(edit position, step, scales, momentum)
+    none => add_scaled(edit position, step, scales, momentum)
+  }
 }
 
 simd fn add_scaled(edit values: [F64], step: F64, scales: [F64], rates: [F64]) {

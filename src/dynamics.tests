@@ -20,25 +20,39 @@ fn launched() -> Particle {
   particle
 }
 
-fn energy_drift(steps: Int) -> F64 {
+fn each_tilt() -> Correlations? {
+  rows: List<List<F64>> = [
+    [1, 0.8, -0.3, 0],
+    [0.8, 1, 0.1, 0.2],
+    [-0.3, 0.1, 1, 0.5],
+    [0, 0.2, 0.5, 1],
+  ]
+  if each(false, true) { Correlations.new(rows, 4) } else { none }
+}
+
+fn energy_drift(steps: Int, tilt: Correlations?) -> F64 {
   var particle = launched()
   for _ in 0..steps {
-    expect particle.leapfrog(0.5 / F64(steps), scales, mixed, bowl) is none
+    expect particle.leapfrog(0.5 / F64(steps), scales, tilt, mixed, bowl) is none
   }
 
   (particle.energy - launched().energy).abs()
 }
 
 test "halving the step quarters the energy error, with every kind of bound" {
-  expect energy_drift(100) < 1e-4
-  expect 3.9 < energy_drift(50) / energy_drift(100) < 4.1
+  tilt = each_tilt()
+  expect energy_drift(100, tilt) < 1e-4
+  expect 3.9 < energy_drift(50, tilt) / energy_drift(100, tilt) < 4.1
 }
 
 test "stepping backward retraces the path" {
+  tilt = each_tilt()
   start = launched()
   var particle = launched()
   for step in [0.1, -0.1] {
-    for _ in 0..20 { expect particle.leapfrog(step, scales, mixed, bowl) is none }
+    for _ in 0..20 {
+      expect particle.leapfrog(step, scales, tilt, mixed, bowl) is none
+    }
   }
 
   for i in 0..4 {

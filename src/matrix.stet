@@ -32,3 +32,9 @@ fn dot_in_order(first: [F64], second: [F64]) -> F64 {
   for i, value in first { total += value * second[i] }
   total
 }
+
+pub simd fn add_multiple(edit values: [F64], multiple: F64, others: [F64]) {
+  require others.size == values.size
+
+  for i in 0..values.size { values[i] += multiple * others[i] }
+}

@@ -5,6 +5,7 @@
 // binary tree, wherever in it the chain began. A branch that has such a node is thrown away whole.
 import random { Rng }
 import ./bounds { Bounds, is_inside, maps_inside }
+import ./correlations { Correlations }
 import ./dynamics { Cause, Particle, Site, calls_made, were_answers_finite, were_energies_within }
 import ./spans { Spans }
 
@@ -20,7 +21,8 @@ pub data Limits {
 }
 
 // A parameter's position moves by about `step_size` times its scale in each step.
-pub data Tuning { step_size: F64, scales: List<F64> }
+pub data Tuning { step_size: F64, scales: List<F64>, correlations: Correlations? = none }
+  where correlations is none or correlations?.rows.size == scales.size
 
 pub fn Tuning.is_usable(self) -> Bool {
   0.0 < @step_size < F64.infinity() and @scales.all(scale => 0.0 < scale < F64.infinity())
@@ -108,7 +110,7 @@ pub fn transition<E>(
     invariant path.divergence is not none or were_answers_finite()
 
     if rng.chance(0.5) { path.reverse() }
-    is_whole = path.grow_branch(1 << depth, bounds, tuning.scales, edit rng, density)
+    is_whole = path.grow_branch(1 << depth, bounds, tuning, edit rng, density)
     if not is_whole or not path.keep_branch(edit rng) { return path.finish(hit_depth_limit: false) }
   }
 
@@ -179,7 +181,7 @@ fn Trajectory.grow_branch<E>(
   edit self,
   size: Int,
   bounds: [Bounds],
-  scales: [F64],
+  tuning: Tuning,
   edit rng: Rng,
   density: fn([F64], edit [F64]) -> F64 fails E,
 ) -> Bool fails E {
@@ -219,7 +221,7 @@ fn Trajectory.grow_branch<E>(
     // The first step replaces the previous branch's site, and only a sound state is ever chosen.
     invariant done == 0 or (@branch.site.is_within(bounds) and @branch.site.was_answered())
 
-    fault = @tip.leapfrog(@step, scales, bounds, density)
+    fault = @tip.leapfrog(@step, tuning.scales, tuning.correlations, bounds, density)
     @steps += 1
     @gradient_calls += calls_made(fault)
     if fault is some(cause) {

@@ -47,11 +47,11 @@ fn Tuner.rescale(edit self, edit tuning: Tuning, count: F64, target_acceptance: 
   claim if (old tuning).is_usable() { tuning.is_usable() }
   claim tuning.scales.size == old tuning.scales.size and @spreads.size == old @spreads.size
 
-  var least_growth = F64.infinity()
-  for i, spread in @spreads {
-    before = tuning.scales[i]
-    propose(edit tuning.scales[i], before * spread.scale(count))
-    least_growth = min(least_growth, tuning.scales[i] / before)
+  // A table is only any use with the scales that it was given with, so those are kept too.
+  least_growth = if tuning.correlations is none {
+    learn_scales(edit tuning.scales, @spreads, count)
+  } else {
+    1.0
   }
 
   // The parameter that was narrowest for its scale limited the step, so it keeps the same stride.
@@ -67,6 +67,18 @@ fn Tuner.rescale(edit self, edit tuning: Tuning, count: F64, target_acceptance: 
   }
 
   @spreads.fill(Spread {})
+}
+
+// Returns the least that any scale was multiplied by.
+fn learn_scales(edit scales: [F64], spreads: [Spread], count: F64) -> F64 {
+  var least_growth = F64.infinity()
+  for i, spread in spreads {
+    before = scales[i]
+    propose(edit scales[i], before * spread.scale(count))
+    least_growth = min(least_growth, scales[i] / before)
+  }
+
+  least_growth
 }
 
 // An estimate can overflow or vanish, as when the chain is stuck. The old value is then the best

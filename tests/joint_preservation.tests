@@ -1,6 +1,6 @@
 // Checks that chains follow a target whose parameters have every kind of bound, very different
 // scales, and depend on each other.
-import nuts { Chain, Parameter, Settings, Tuning }
+import nuts { Chain, Correlations, Parameter, Settings, Tuning }
 import random
 
 const starts: List<Parameter> = [
@@ -65,10 +65,19 @@ fn warmed_up(seed: Int) -> Chain {
 
 const chains = 4000
 
-test "chains that start at exact draws stay on target, with a warm-up's scales or poor ones" {
+// These have nothing to do with the target's own correlations.
+const poor_table: List<List<F64>> = [
+  [1, 0.8, -0.3, 0],
+  [0.8, 1, 0.1, 0.2],
+  [-0.3, 0.1, 1, 0.5],
+  [0, 0.2, 0.5, 1],
+]
+
+test "chains that start at exact draws stay on target, with a warm-up's tuning or a poor one" {
   tuned = warmed_up(1).tuning
   expect tuned.scales[3] > 50.0 * tuned.scales[2]
-  tuning = each(tuned, Tuning { step_size: 0.4, scales: [3, 0.5, 1, 20] })
+  poor = Tuning { step_size: 0.4, scales: [3, 0.5, 1, 20] }
+  tuning = each(tuned, poor, Tuning { ..tuned, correlations: Correlations.new(poor_table, 4) })
   step_size = tuning.step_size
   settings = each(
     Settings { warm_up_draws: 0, step_size },
@@ -81,7 +90,8 @@ test "chains that start at exact draws stay on target, with a warm-up's scales o
     start = point_at(List.filled_by(4, _ => rng.float()))
     parameters =
       List.filled_by(4, i => Parameter { ..starts[i], start: start[i], scale: tuning.scales[i] })
-    var chain = Chain.new(parameters, density, random.stream(8, index), settings)
+    var chain =
+      Chain.new(parameters, density, random.stream(8, index), settings, tuning.correlations?.rows)
     end = chain.sample(density, 6).draws[5].point
     moved += Int(every i, value in end { (value - start[i]).abs() > 1e-9 })
     ends.push(end)

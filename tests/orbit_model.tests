@@ -3,6 +3,7 @@
 // it.
 import random
 import ../src/bounds { Bounds }
+import ../src/correlations { Correlations }
 import ../src/dynamics { Particle }
 import ../src/trajectory { Limits, Tuning }
 
@@ -16,6 +17,7 @@ data Case {
   wall: F64,  // The log density isn't a number where the first parameter is over this.
   target: Target = :bowl,
   scales: (F64, F64) = (1, 1),
+  correlation: F64 = 0,  // With 0, the sampler is given no table.
 }
 
 const cases: List<Case> = [
@@ -30,6 +32,16 @@ const cases: List<Case> = [
   Case { step: 0.5, max_energy_error: 1000, wall: 99, target: :bounded, scales: (0.6, 1.7) },
   Case { step: 0.3, max_energy_error: 0.1, wall: 99, target: :bounded, scales: (1.3, 0.5) },
   Case { step: 0.2, max_energy_error: 1000, wall: 2.5, target: :bounded, scales: (0.8, 3) },
+  Case { step: 0.3, max_energy_error: 1000, wall: 99, scales: (2, 0.5), correlation: 0.9 },
+  Case { step: 0.2, max_energy_error: 0.08, wall: 0.9, correlation: -0.6 },
+  Case {
+    step: 0.4,
+    max_energy_error: 1000,
+    wall: 2.5,
+    target: :bounded,
+    scales: (0.6, 1.7),
+    correlation: -0.8,
+  },
 ]
 
 // `bowl` is narrow and has no bounds. `bounded` has a > 0 and 0 < b < 1, which depend on each
@@ -81,8 +93,8 @@ fn Target.ground_at(self, x: F64, y: F64) -> Ground {
   }
 }
 
-// The model has the textbook's momenta, with a mass of 1 / scale^2, and not the sampler's scaled
-// ones.
+// The model has the textbook's momenta, whose mass is the inverse of the covariance, and not the
+// sampler's scaled ones.
 data State { x: F64, y: F64, px: F64, py: F64, case: Case }
 
 fn start_from(seed: u8, case: Case) -> State {
@@ -95,7 +107,10 @@ fn State.ground(self) -> Ground { @case.target.ground_at(@x, @y) }
 
 // The velocity's dot product with a momentum.
 fn State.speed_along(self, px: F64, py: F64) -> F64 {
-  @case.scales.0.powi(2) * @px * px + @case.scales.1.powi(2) * @py * py
+  covariance = @case.correlation * @case.scales.0 * @case.scales.1
+  @case.scales.0.powi(2) * @px * px
+    + @case.scales.1.powi(2) * @py * py
+    + covariance * (@px * py + @py * px)
 }
 
 fn State.kicked(self, time: F64) -> State {
@@ -186,14 +201,16 @@ test "the sampler moves to each state, and hits the depth limit, as often as the
   start = start_from(seed, case)
   orbit = orbit_around(start, case.step)
   bounds = case.target.bounds()
-  tuning = Tuning { step_size: case.step, scales: [case.scales.0, case.scales.1] }
+  r = case.correlation
+  correlations = if r == 0.0 { none } else { some(Correlations.new([[1, r], [r, 1]], 2)) }
+  tuning = Tuning { step_size: case.step, scales: [case.scales.0, case.scales.1], correlations }
+  (px, py) = (start.px * case.scales.0, start.py * case.scales.1)
   limits = Limits { max_depth, max_energy_error: case.max_energy_error }
   grounds = orbit.map(state => state.ground())
   trials = 3000
   var rng = random.stream(seed, 1), counts = List.filled(orbit.size, 0), hits = 0
   for _ in 0..trials {
-    particle =
-      Particle.new([start.x, start.y], [start.px * case.scales.0, start.py * case.scales.1])
+    particle = Particle.new([start.x, start.y], [px + r * py, (1.0 - r * r).sqrt() * py])
     moved = trajectory.transition(
       particle,
       bounds,

@@ -74,7 +74,7 @@ test "a run reads back as it was written" {
 const golden_json: [u8] = embed "golden/chain.json"
 const golden_bytes: [u8] = embed "golden/chain.bin"
 
-// Bytes spell out a field that's none, so these have three more, which say that there's no stream.
+// Bytes spell out a field that's none, so these also say that there's no stream and no table.
 const rewritten_bytes: [u8] = embed "golden/chain_rewritten.bin"
 
 fn Format.golden_chain(self) -> Chain {
