@@ -48,6 +48,8 @@ pub data Settings {
   max_energy_error: Positive = 1000,
   // Warm-up starts from this.
   step_size: Positive = 1,
+  // Whether warm-up learns the correlation of every pair of parameters, along with the scales.
+  learns_correlations: Bool = false,
 }
 
 // Why a chain can't start. Parameters are numbered from 0.
@@ -327,7 +329,14 @@ pub fn Chain.next<E>(edit self, density: fn([F64], edit [F64]) -> F64 fails E) -
   index = @draws_made
   is_warm_up = @is_warming_up()
   if is_warm_up {
-    @tuner.learn(index, @settings.warm_up_draws, @settings.target_acceptance, moved, edit @tuning)
+    @tuner.learn(
+      index,
+      @settings.warm_up_draws,
+      @settings.target_acceptance,
+      @settings.learns_correlations,
+      moved,
+      edit @tuning,
+    )
   }
 
   @rng = rng.stand_in()

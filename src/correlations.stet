@@ -30,7 +30,8 @@ fn entry_name(row: Int, column: Int) -> Text { "the correlation in row {row} and
 
 // The sampler moves by `factor`, which is kept because it takes far longer to find than a draw does
 // to make.
-pub type Correlations { pub readonly rows: Matrix, factor: Matrix } where is_sound(rows, factor)
+pub type Correlations { pub readonly rows: Matrix, pub readonly factor: Matrix }
+  where is_sound(rows, factor)
 
 pub Correlations is Equal
 pub Correlations is Bytes, Json
@@ -39,6 +40,20 @@ pub fn Correlations.new(rows: [List<F64>], parameters: Size) -> Correlations fai
   if fault_in(rows, parameters) is some(fault) { fail fault }
   factor = matrix.cholesky(rows) else fail BadTable.not_positive_definite
   Correlations { rows, factor }
+}
+
+// The correlations of the covariance that's this matrix times its transpose. They're weakened by
+// just enough that rounding doesn't get them refused. Returns none if they're refused anyway.
+pub fn Correlations.of_root(root: [List<F64>]) -> Correlations? {
+  size = root.size
+  cosines = matrix.gram(root.map(row => {
+    length = math.dot(row, row).sqrt()
+    row.map(entry => entry / length)
+  }))
+
+  strength = 1.0 - 4.0 * margin(size)
+  rows = matrix.filled_by(size, (i, j) => if i == j { 1.0 } else { strength * cosines[i][j] })
+  Correlations.new(rows, size) catch _ { none }
 }
 
 // Adds `step` times the force to a momentum. The force is the gradient, in the coordinates in which

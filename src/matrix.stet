@@ -40,16 +40,23 @@ pub simd fn add_multiple(edit values: [F64], multiple: F64, others: [F64]) {
   for i in 0..values.size { values[i] += multiple * others[i] }
 }
 
+pub fn filled_by(size: Size, entry: fn(Size, Size) -> F64) -> Matrix {
+  List.filled_by(size, i => List.filled_by(size, j => entry(i, j)))
+}
+
+// The identity's lower triangle.
+pub fn identity(size: Size) -> Matrix { List.filled_by(size, i => List.filled(i, 0.0) + [1.0]) }
+
 // The transpose of a square matrix.
 pub fn transposed(rows: [List<F64>]) -> Matrix {
   List.filled_by(rows.size, i => rows.map(row => row[i]))
 }
 
-// The transpose of a lower triangle, times a matrix.
-pub fn transpose_times(lower: [List<F64>], rows: [List<F64>]) -> Matrix {
+// The transpose of a square matrix or a lower triangle, times a matrix.
+pub fn transpose_times(left: [List<F64>], rows: [List<F64>]) -> Matrix {
   var product = rows.map(row => List.filled(row.size, 0.0))
   for i, row in rows {
-    for j, multiple in lower[i] { add_multiple(edit product[j], multiple, row) }
+    for j, multiple in left[i] { add_multiple(edit product[j], multiple, row) }
   }
 
   product

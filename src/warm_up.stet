@@ -1,13 +1,18 @@
 // Tunes a chain from its own draws. All of its state is data, so it can stop at any draw.
 //
 // The step size is tuned throughout. After an opening in which the chain finds the bulk of the
-// target, the scales are estimated afresh in each of a series of windows that double in length. A
-// closing stretch then fits the step size to the final scales.
+// target, the scales, and the correlations if those are wanted, are estimated afresh in each of a
+// series of windows that double in length. A closing stretch then fits the step size to the last
+// ones.
+import ./covariance { Moments }
 import ./dynamics { Site }
 import ./step_size { StepSearch }
 import ./trajectory { Transition, Tuning }
 
-pub data Tuner { search: StepSearch, spreads: List<Spread> }
+// `moments` takes far more memory than the rest, so it's only there during a window, in a warm-up
+// that learns correlations.
+pub data Tuner { search: StepSearch, spreads: List<Spread>, moments: Moments? = none }
+  where moments is none or moments?.position_means.size == spreads.size
 
 pub fn Tuner.new(tuning: Tuning) -> Tuner {
   spreads = List.filled(tuning.scales.size, Spread {})
@@ -20,6 +25,7 @@ pub fn Tuner.learn(
   index: Size,
   length: Size,
   target_acceptance: F64,
+  learns_correlations: Bool,
   moved: Transition,
   edit tuning: Tuning,
 ) {
@@ -33,6 +39,7 @@ pub fn Tuner.learn(
 
   window = window_around(index, length) else return
   count = F64(index + 1 - window.start)
+  if learns_correlations and @moments is none { @moments = Moments.new(@spreads.size) }
   @observe(moved.site, tuning.scales, count)
   if index + 1 == window.end { @rescale(edit tuning, count, target_acceptance) }
 }
@@ -41,17 +48,27 @@ fn Tuner.observe(edit self, site: Site, scales: [F64], count: F64) {
   for i, scale in scales {
     @spreads[i].add(site.position[i] / scale, site.gradient[i] * scale, count)
   }
+
+  if edit @moments is some(moments) { moments.add(site.position, site.gradient, scales, count) }
 }
 
 fn Tuner.rescale(edit self, edit tuning: Tuning, count: F64, target_acceptance: F64) {
   claim if (old tuning).is_usable() { tuning.is_usable() }
   claim tuning.scales.size == old tuning.scales.size and @spreads.size == old @spreads.size
 
-  // A table is only any use with the scales that it was given with, so those are kept too.
-  least_growth = if tuning.correlations is none {
-    learn_scales(edit tuning.scales, @spreads, count)
-  } else {
-    1.0
+  var least_growth = 1.0
+  if @moments.take() is some(moments) {
+    if moments.estimate(count, tuning.correlations) is some(estimate) {
+      for i, growth in estimate.growths {
+        propose(edit tuning.scales[i], tuning.scales[i] * growth)
+      }
+
+      tuning.correlations = estimate.correlations
+      least_growth = estimate.least_growth
+    }
+  } else if tuning.correlations is none {
+    // A table that isn't being learned keeps its scales, since it's little use with any others.
+    least_growth = learn_scales(edit tuning.scales, @spreads, count)
   }
 
   // The parameter that was narrowest for its scale limited the step, so it keeps the same stride.

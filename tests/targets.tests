@@ -1,0 +1,69 @@
+// Targets and measures that the tests of learned correlations share.
+import nuts { Chain, Parameter, Report, Run, Settings }
+import random
+
+pub const learning = Settings { learns_correlations: true }
+
+// Numbers i and j have a correlation of `tie` to the power |i - j|.
+pub data Series { deviations: List<F64>, tie: F64 = 0, mean: F64 = 0 }
+
+pub fn Series.density(self, point: [F64], edit gradient: [F64]) -> F64 {
+  var total = 0.0, previous = 0.0
+  for i, x in point {
+    score = x / @deviations[i] - @mean
+    variance = if i == 0 { 1.0 } else { 1.0 - @tie * @tie }
+    surprise = score - @tie * previous
+    total -= surprise * surprise / variance / 2.0
+    gradient[i] -= surprise / variance / @deviations[i]
+    if i > 0 {
+      gradient[i - 1] += @tie * surprise / variance / @deviations[i - 1]
+    }
+
+    previous = score
+  }
+
+  total
+}
+
+pub data Fit { chains: List<Chain> = [], runs: List<Run> = [] }
+
+pub fn Fit.add(edit self, take chain: Chain, density: fn([F64], edit [F64]) -> F64) {
+  var running = take chain
+  @runs.push(running.sample(density, 1000))
+  @chains.push(running)
+}
+
+// Four chains, with streams 0 to 3 of seed 2027, that each make 1,000 draws.
+pub fn fit(
+  parameters: [Parameter],
+  density: fn([F64], edit [F64]) -> F64,
+  settings: Settings = learning,
+  table_given: List<List<F64>>? = none,
+) -> Fit {
+  var found = Fit {}
+  for index in 0..4 {
+    rng = random.stream(2027, index)
+    found.add(Chain.new(parameters, density, rng, settings, table_given), density)
+  }
+
+  found
+}
+
+pub fn zeros(size: Size) -> List<Parameter> { List.filled(size, Parameter { start: 0 }) }
+
+pub fn Series.fit(self, settings: Settings = learning, given: List<List<F64>>? = none) -> Fit {
+  fit(zeros(@deviations.size), (x, edit gradient) => @density(x, edit gradient), settings, given)
+}
+
+pub fn Fit.report(self) -> Report { nuts.report(@runs) }
+
+// The density calls after warm-up for each effective draw of the worst parameter.
+pub fn Fit.cost(self) -> F64 {
+  calls = @runs.sum(run => run.draws.sum(draw => draw.gradient_calls))
+  sizes = @report().parameters.map(summary => summary.effective_sample_size)
+  F64(calls) / (sizes.min() else panic("a chain has a parameter"))
+}
+
+pub fn table_of(chain: Chain) -> List<List<F64>> {
+  chain.tuning.correlations?.rows else panic("the chain has no table")
+}
