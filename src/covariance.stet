@@ -128,7 +128,7 @@ fn Frame.along(self, axes: Matrix) -> Frame {
 // too wide a scale, so those get the scale that they would with no correlations.
 fn Frame.gradient_variance(self, i: Size) -> F64 {
   (variance, slope_squared) = (@gradients[i][i], @gradient_means[i].powi(2))
-  if slope_squared > variance { return variance + slope_squared }
+  if slope_squared > 100.0 * variance { return variance + slope_squared }
   if variance == 0.0 { 1.0 / @positions[i][i] } else { variance }
 }
 

@@ -57,8 +57,8 @@ fn expect_on_target(points: [List<F64>], independent: F64) {
   }
 }
 
-fn warmed_up(seed: Int) -> Chain {
-  var chain = Chain.new(starts, density, random.new(seed))
+fn warmed_up(seed: Int, learns_correlations: Bool = false) -> Chain {
+  var chain = Chain.new(starts, density, random.new(seed), Settings { learns_correlations })
   _ = chain.sample(density, 0)
   chain
 }
@@ -77,7 +77,11 @@ test "chains that start at exact draws stay on target, with a warm-up's tuning o
   tuned = warmed_up(1).tuning
   expect tuned.scales[3] > 50.0 * tuned.scales[2]
   poor = Tuning { step_size: 0.4, scales: [3, 0.5, 1, 20] }
-  tuning = each(tuned, poor, Tuning { ..tuned, correlations: Correlations.new(poor_table, 4) })
+  tuning = each(tuned, poor, warmed_up(1, learns_correlations: true).tuning, Tuning {
+    ..tuned,
+    correlations: Correlations.new(poor_table, 4),
+  })
+
   step_size = tuning.step_size
   settings = each(
     Settings { warm_up_draws: 0, step_size },
@@ -103,7 +107,7 @@ test "chains that start at exact draws stay on target, with a warm-up's tuning o
 }
 
 test "a chain follows the target after its own warm-up" {
-  var chain = warmed_up(each(1, 2, 3))
+  var chain = warmed_up(each(1, 2, 3), each(false, true))
   points = chain.sample(density, 20_000).draws.map(draw => draw.point)
 
   // Neighboring draws are alike, so these count for fewer.
