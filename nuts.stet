@@ -154,6 +154,10 @@ pub type Chain {
       and @stream == old @stream
       and ((old self).is_warming_up() or (not @is_warming_up() and identical(@tuning, old @tuning)))
   }
+  // A chain that isn't learning correlations keeps its table and that table's scales, or has none.
+  claim every pub method {
+    @settings.learns_correlations or @tuning.keeps_table_of(old @tuning)
+  }
 
 pub Chain is Bytes, Json { is_saved = true }
 
@@ -182,6 +186,9 @@ pub fn Chain.new<E>(
       and result.tuning.step_size == settings.step_size
       and every i, parameter in parameters { result.tuning.scales[i] == parameter.scale }
   }
+
+  claim if succeeds { identical(result.tuning.correlations?.rows, correlations) }
+  claim if succeeds and correlations is some(rows) { tables.is_well_formed(rows, parameters.size) }
 
   claim before dynamics.call_density(point) {
     point.size == parameters.size

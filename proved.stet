@@ -3,7 +3,7 @@
 import bytes
 import json
 import random { Rng }
-import ./nuts { Chain, DivergentDraw, Draw, Parameter, Report, Run, Settings }
+import ./nuts { Chain, Correlations, DivergentDraw, Draw, Parameter, Report, Run, Settings }
 
 pub data Answer { log_density: F64, gradient: List<F64> }
 pub data OutOfAnswers {}
@@ -18,9 +18,16 @@ pub fn start(
   parameters: [Parameter],
   rng: Rng,
   settings: Settings,
+  correlations: List<List<F64>>?,
   edit answers: List<Answer>,
 ) -> Chain {
-  Chain.new(parameters, (_, edit gradient) => answer(edit answers, edit gradient), rng, settings)
+  Chain.new(
+    parameters,
+    (_, edit gradient) => answer(edit answers, edit gradient),
+    rng,
+    settings,
+    correlations,
+  )
 }
 
 pub fn next(edit chain: Chain, edit answers: List<Answer>) -> Draw {
@@ -29,6 +36,15 @@ pub fn next(edit chain: Chain, edit answers: List<Answer>) -> Draw {
 
 pub fn sample(edit chain: Chain, count: Size, edit answers: List<Answer>) -> Run {
   chain.sample((_, edit gradient) => answer(edit answers, edit gradient), count)
+}
+
+// Any table that a chain shows, however it came by it, passes the check that `Chain.new` makes.
+pub fn check_table_again(chain: Chain) {
+  claim succeeds
+
+  if chain.tuning.correlations is some(shown) {
+    _ = Correlations.new(shown.rows, chain.tuning.scales.size)
+  }
 }
 
 // Claims that compare two runs need a density that gives the same answer whenever it's asked about

@@ -37,6 +37,10 @@ pub Correlations is Equal
 pub Correlations is Bytes, Json
 
 pub fn Correlations.new(rows: [List<F64>], parameters: Size) -> Correlations fails BadTable {
+  claim if succeeds {
+    identical(result.rows, rows) and is_well_formed(rows, parameters)
+  }
+
   if fault_in(rows, parameters) is some(fault) { fail fault }
   factor = matrix.cholesky(rows) else fail BadTable.not_positive_definite
   Correlations { rows, factor }
@@ -71,11 +75,25 @@ pub fn Correlations.drift(self, edit position: [F64], step: F64, scales: [F64], 
   }
 }
 
+// All that a table has to be, apart from positive definite.
+pub spec fn is_well_formed(rows: [List<F64>], parameters: Int) -> Bool {
+  rows.size == parameters
+    and (every row in rows { row.size == parameters })
+    and (every row in rows {
+      every entry in row { entry.is_finite() }
+    })
+    and every i in 0..parameters {
+      rows[i][i] == 1.0 and every j in i + 1..parameters { rows[i][j] == rows[j][i] }
+    }
+}
+
 fn is_sound(rows: [List<F64>], factor: Matrix) -> Bool {
   fault_in(rows, rows.size) is none and matrix.cholesky(rows) == factor
 }
 
 fn fault_in(rows: [List<F64>], parameters: Size) -> BadTable? {
+  claim if result is none { is_well_formed(rows, parameters) }
+
   if rows.size != parameters or rows.any(row => row.size != parameters) {
     return :wrong_size(parameters)
   }

@@ -28,6 +28,11 @@ pub fn Tuning.is_usable(self) -> Bool {
   0.0 < @step_size < F64.infinity() and @scales.all(scale => 0.0 < scale < F64.infinity())
 }
 
+pub spec fn Tuning.keeps_table_of(self, before: Tuning) -> Bool {
+  identical(@correlations, before.correlations)
+    and (@correlations is none or identical(@scales, before.scales))
+}
+
 // `point` is where the trajectory first met trouble. It may not be finite, or inside the bounds.
 pub data Divergence { cause: Cause, point: List<F64> }
 

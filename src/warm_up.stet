@@ -33,6 +33,7 @@ pub fn Tuner.learn(
 
   claim if (old tuning).is_usable() { tuning.is_usable() }
   claim tuning.scales.size == old tuning.scales.size and @spreads.size == old @spreads.size
+  claim learns_correlations or tuning.keeps_table_of(old tuning)
 
   trial = @search.learn(target_acceptance - moved.acceptance)
   propose(edit tuning.step_size, if index + 1 == length { @search.best() } else { trial })
@@ -41,7 +42,9 @@ pub fn Tuner.learn(
   count = F64(index + 1 - window.start)
   if learns_correlations and @moments is none { @moments = Moments.new(@spreads.size) }
   @observe(moved.site, tuning.scales, count)
-  if index + 1 == window.end { @rescale(edit tuning, count, target_acceptance) }
+  if index + 1 == window.end {
+    @rescale(edit tuning, count, target_acceptance, learns_correlations)
+  }
 }
 
 fn Tuner.observe(edit self, site: Site, scales: [F64], count: F64) {
@@ -52,12 +55,19 @@ fn Tuner.observe(edit self, site: Site, scales: [F64], count: F64) {
   if edit @moments is some(moments) { moments.add(site.position, site.gradient, scales, count) }
 }
 
-fn Tuner.rescale(edit self, edit tuning: Tuning, count: F64, target_acceptance: F64) {
+fn Tuner.rescale(
+  edit self,
+  edit tuning: Tuning,
+  count: F64,
+  target_acceptance: F64,
+  learns_correlations: Bool,
+) {
   claim if (old tuning).is_usable() { tuning.is_usable() }
   claim tuning.scales.size == old tuning.scales.size and @spreads.size == old @spreads.size
+  claim learns_correlations or tuning.keeps_table_of(old tuning)
 
   var least_growth = 1.0
-  if @moments.take() is some(moments) {
+  if @moments.take() is some(moments) and learns_correlations {
     if moments.estimate(count, tuning.correlations) is some(estimate) {
       for i, growth in estimate.growths {
         propose(edit tuning.scales[i], tuning.scales[i] * growth)
