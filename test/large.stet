@@ -18,6 +18,27 @@ fn many_parameters() {
   if not (0.98 < variance < 1.02) { fail Wrong { what: "the variance is {variance}" } }
 }
 
+// Each parameter is the one before plus a small step, so they're all strongly correlated.
+fn walk(point: [F64], edit gradient: [F64]) -> F64 {
+  var total = -point[0] * point[0] / 2.0
+  gradient[0] = -point[0]
+  for i in 1..point.size {
+    gap = point[i] - point[i - 1]
+    total -= 50.0 * gap * gap
+    gradient[i] -= 100.0 * gap
+    gradient[i - 1] += 100.0 * gap
+  }
+
+  total
+}
+
+fn many_correlations() {
+  start = List.filled(300, Parameter { start: 0 })
+  var chain = Chain.new(start, walk, random.new(1), Settings { learns_correlations: true })
+  calls = chain.sample(walk, 1000).draws.sum(draw => draw.gradient_calls)
+  if calls > 20_000 { fail Wrong { what: "the correlated draws made {calls} calls" } }
+}
+
 fn deep_trajectory() {
   settings = Settings { warm_up_draws: 0, step_size: 1e-9, max_depth: 22 }
   var chain = Chain.new([Parameter { start: 0 }], bowl, random.new(1), settings)
@@ -54,6 +75,7 @@ fn report_on_many(count: Size, length: Size) {
 
 fn main() {
   many_parameters()
+  many_correlations()
   deep_trajectory()
   long_unmixed_chains()
   report_on_many(4, 250_000)
