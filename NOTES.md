@@ -19,8 +19,11 @@ None.
 ## Other rules that a user would notice
 - A parameter with one bound is sampled as the log of its distance from it, and one with two as its log odds. A trajectory that comes so near a bound that the value rounds to it is divergent.
 - Correlations are learned only if the setting for that is on, in the same windows and the same terms as the scales. Poor evidence never makes a chain fail: warm-up learns what it can, or keeps what it had.
+- A parameter that doesn't move in a window, or whose sums overflow, keeps its scale and is taken to be uncorrelated, while the others are learned. If that's true of them all, the table and the scales are kept.
+- The further a target is from normal, and the fewer draws there are for each parameter, the less a window changes the table. A parameter that's alone gets the table `[[1]]`.
 - A table that's given reads back exactly until warm-up changes it. With the setting off, warm-up keeps it and the scales, and tunes only the step size.
-- A table is refused, at the start or in a saved chain, unless it has a row and a column for each parameter, is finite and exactly symmetric, has exactly 1 all down its diagonal, and is positive definite.
+- A table is refused, at the start or in a saved chain, unless it has a row and a column for each parameter, is finite and exactly symmetric, has exactly 1 all down its diagonal, and is positive definite. Sizes are checked first, then that every entry is finite, and the first fault is named. Of two entries that differ across the diagonal, that's the upper one. An entry of 1 or more in size, off the diagonal, is named too.
+- A saved chain holds its table's Cholesky factor beside the table, and is refused if they don't match. So a table can't be changed by editing a saved chain.
 - A warm-up of 1000 draws tunes only the step size for 75, then estimates the scales in windows of 25, 50, 100, 200 and 450, and fits the step size in the last 100. Other lengths follow the same pattern, and one of under 46 draws leaves the scales and the correlations alone.
 - If a window ends with the step size far too small, its search starts over from a step of at least one scale. So a few draws may diverge late in warm-up too.
 - A `target_acceptance` above 0.99 is approached slowly, so 0.999 usually gives 0.993 to 0.998. With one above 0.9, a start that's more than about 1e9 times its `scale` from the bulk may need a longer warm-up.

@@ -35,7 +35,8 @@ It prints `The rate is about 0.15.` Write the density in the parameters' own uni
 ## The calls
 | Call | What it does |
 |-|-|
-| `Chain.new(parameters, density, rng, settings)` | Starts a chain. It fails unless the start is strictly inside its bounds, with a finite density and gradient. |
+| `Chain.new(parameters, density, rng, settings, correlations)` | Starts a chain. It fails unless the start is strictly inside its bounds, with a finite density and gradient, and any table of correlations is sound. |
+| `chain.tuning` | The chain's `step_size`, `scales` and `correlations`, at any draw. |
 | `chain.sample(density, count)` | Finishes any warm-up, makes `count` draws, and returns a `Run` with `warm_up` and `draws`. |
 | `chain.next(density)` | Makes one `Draw`, which may be part of warm-up. `run.add(draw)` puts it in the right list. |
 | `run.values(parameter)` | One parameter's draws after warm-up. |
@@ -45,17 +46,39 @@ It prints `The rate is about 0.15.` Write the density in the parameters' own uni
 
 | Setting | Default | What it does |
 |-|-|-|
-| `warm_up_draws` | 1000 | How many draws tune the step size and the scales. |
+| `warm_up_draws` | 1000 | How many draws tune the step size, the scales and any correlations. |
 | `target_acceptance` | 0.9 | Raise it for smaller steps, if draws diverge after warm-up. |
 | `max_depth` | 10 | A draw calls the density at most 2^max_depth times. |
 | `max_energy_error` | 1000 | A trajectory diverges if its energies are further apart than this. |
 | `step_size` | 1 | Where tuning starts. Each `Parameter` has a starting `scale` too. |
+| `learns_correlations` | false | Whether warm-up learns the correlation of every pair of parameters, along with the scales. |
 
 The diagnostics can expose poor mixing, but never prove convergence. Run several chains from different starts. Divergences after warm-up mean that the chain may be missing part of the distribution, and dropping those draws doesn't mend that.
 
 **Give each chain its own random stream.** Chains whose generators began in the same state aren't independent, whatever their starts and settings, so the standard error is too small. `report.shared_streams` lists each such group, and there's a warning for each. That includes a run that's listed twice, a chain and its copy, and two stretches of one chain, however they were drawn, saved or resumed. Generators that began in different states aren't compared further, even if one is just a few numbers ahead of the other. The stream is unknown for draws that are built by hand, and for chains and runs that were saved before this package recorded streams, so those are never named.
 
 **Each chain is judged against the rest,** since R-hat averages over the chains, and dozens of good ones can hide a bad one. For one parameter, pair each of a chain's draws after warm-up with each such draw of all the other chains. The chain's *share* is the fraction of pairs in which its own value is greater, with ties counting half. It's *apart* if its share is over 0.65 or under 0.35, and a lone chain never is. For each parameter with a chain that's apart, `report.apart_chains` lists the one whose share is farthest from a half, or the first of those that tie, and a warning names it. For a normal parameter the limit is a gap of about 0.55 standard deviations, and a smaller gap can pass. `summarize` doesn't make this test.
+
+## Correlated parameters
+**Turn on `learns_correlations` if your parameters move together,** as a regression's do when its predictors aren't centered. The signs are draws that take hundreds of density calls or hit the depth limit, and few effective draws. With it on, a tilted normal costs about what an untilted one does: a demand model with the calendar year as a predictor falls from 65,000 calls for each effective draw to about 5. It costs few extra calls where nothing is correlated, but doesn't straighten a curved ridge or a funnel. Give it a warm-up of at least 200 draws, since a much shorter one has a single estimate, which may not be enough if the starting scales are far off.
+
+**Its cost grows quickly with the number of parameters, n.** Each step takes time in proportion to n², on top of your density. Each of warm-up's estimates (five, by default) takes time in proportion to n³, and so does checking a table that's given or read back. A table takes 12 n² bytes, in memory or saved as bytes. Warm-up's sums take another 24 n², and an estimate briefly needs about 150 n² in all. With a cheap density, a default warm-up took 0.3 seconds for 100 parameters, 4 seconds for 300, and minutes for 1,000. So leave it off for thousands of parameters. With it off and no table, none of this is paid.
+
+`chain.tuning.correlations?.rows` is the table, in the parameters' order, or none if the chain has neither learned nor been given one. Like the scales, it's in terms of the log of the distance from one bound, or the log odds between two. It's tuning, and for a target that isn't normal it differs from the draws' own correlations. To start a new chain from an old one's tuning and its last draw:
+
+```stet
+tuning = old_chain.tuning
+restarts = List.filled_by(parameters.size, i => {
+  Parameter { ..parameters[i], start: last_draw.point[i], scale: tuning.scales[i] }
+})
+
+settings = Settings { warm_up_draws: 200, step_size: tuning.step_size }
+var chain = Chain.new(restarts, density, rng, settings, tuning.correlations?.rows)
+```
+
+With `learns_correlations` off, as here, warm-up keeps the table and the scales, and tunes only the step size. With it on, warm-up starts from them. With no warm-up, all three are kept. A table that suits the target badly makes sampling slower, but doesn't change the distribution of the draws.
+
+A table is refused unless it has a row and a column for each parameter, is finite and exactly symmetric, has exactly 1 all down its diagonal, and is positive definite. `BadStart.bad_table` says why, with the row and column if one entry is at fault. **It may be very near to singular:** it's accepted if its least eigenvalue is at least 4.5e-16 × n × (n + 1), and may be refused below that, where rounding could hide a singular one. So two parameters may have a correlation of 1 - 3e-15, and a hundred may have an eigenvalue of 5e-12. Warm-up keeps what it learns inside that limit.
 
 ## Stopping and resuming
 A `Chain` holds its random stream and the state of its warm-up, and can be saved as bytes or JSON after any draw. So can a `Run`. With `import bytes`:
@@ -68,21 +91,26 @@ run.append(resumed.sample(density, 500))
 
 With the same density, and the same releases of Stet and of this package, those are exactly the draws that an unbroken chain would have made. A density may also fail, say to cancel a run. Its failure comes out of `sample` or `next`, and the chain is as it was before that call.
 
-Chains and runs that were saved before streams were recorded are still read. But a release from before then can't read the bytes that this one saves, and drops the stream from its JSON.
+Chains and runs that earlier releases saved are still read. But those releases can't read a chain's bytes from this one, and drop what they don't know from its JSON, such as its correlations or its stream.
 
 ## What's proved
 These hold for calls that return, whatever numbers the density gives. proved.stet has the density that they're proved for, which can answer anything or fail. The proofs see the density's calls through one helper, and that nothing goes round it is only tested.
 
 **Draws**
 - Every draw, and every point that the density is asked about, is strictly inside the bounds.
-- A chain starts with the step size, scales, settings and random stream that you gave it. That it starts at your `start`, and that a sound start is accepted, is only tested.
+- A chain starts with the step size, scales, table, settings and random stream that you gave it. That it starts at your `start`, and that a sound start is accepted, is only tested.
 - Each draw from `next`, and each after warm-up from `sample`, records the state that its chain's generator began in. A chain whose stream is unknown never gains one.
-- Each draw makes one transition from where the chain is, and gives it the chain's tuning and limits. Once warm-up is over, the step size and the scales never change.
+- Each draw makes one transition from where the chain is, and gives it the chain's tuning and limits. Once warm-up is over, the step size, the scales and the correlations never change.
 - A draw's `log_density` is what the density returned for its point.
 - A draw calls the density at most 2^max_depth times, and its `gradient_calls` is the true count.
 - A draw is marked divergent if the density gave a non-finite value or gradient, or if its trajectory's highest and lowest energies are more than `max_energy_error` apart. That the energies are worked out correctly, that an overflowing position is marked too, that sound draws aren't, and which cause and point are given, is only tested.
 - A draw that's marked as hitting the depth limit didn't turn, even in its last doubling, and after warm-up it didn't diverge. One that neither turned nor diverged is always marked. The test for a turn, and which divergent draws of warm-up are marked, are only tested.
 - A call that fails leaves the chain as it was.
+
+**Correlations**
+- A chain starts only if its table has a row and a column for each parameter, is finite and symmetric, and has 1 all down its diagonal. That just the positive definite ones are accepted, within the limit above, and which fault is named, is only tested.
+- Any table that a chain shows passes the check that a new chain makes. That's because every table is checked as it's made or read, and warm-up drops an estimate that fails.
+- With `learns_correlations` off, a chain that has no table never gains one, and one that has a table keeps it and its scales. That its draws with no table are those of earlier releases is only tested.
 
 **Resuming**
 - Every `Chain` and `Run` reads back exactly as it was saved, from bytes and from JSON.
@@ -101,11 +129,12 @@ The second and third are for a density that always gives the same answer at the 
 - There's a warning exactly when a draw after warm-up diverged or hit the depth limit, a chain is listed as stuck, apart or sharing a stream, or a parameter lacks split, folded and rank R-hats of at most 1.01 and 100 effective draws for each chain. Working out those figures, and the warnings' words, are only tested.
 
 ## What's only tested
-- **Transitions preserve the target.** A plain model works out exact transition probabilities on fixed orbits, which balance to 13 digits, and the sampler's frequencies are compared with them. Its cases include unequal scales, and bounded parameters that depend on each other. Chains that start at exact draws are checked to stay on target, with each kind of bound alone, and with four dependent parameters and the scales from a real warm-up. The demo is compared with numerical integration.
+- **Transitions preserve the target.** A plain model works out exact transition probabilities on fixed orbits, which balance to 13 digits, and the sampler's frequencies are compared with them. Its cases include unequal scales, correlations, and bounded parameters that depend on each other. Chains that start at exact draws are checked to stay on target, with each kind of bound alone, and with four dependent parameters and the scales or table from a real warm-up, or poor ones. The demo is compared with numerical integration.
 - **Warm-up** finds scales from 1e-30 to 1e15, and comes in from a million standard deviations away. On normal targets it ends with much the same step in all those cases, for a `target_acceptance` from 0.65 to 0.999. Above 0.9, starts that are over 1e9 away are given 4000 draws to do it.
+- **Learning correlations** finds a normal's table and scales, in units from 1e-30 to 1e6 and with correlations within 1e-12 of -1. It keeps independent parameters cheap, even with fewer draws than parameters, and survives flat densities, stuck parameters and sums that overflow.
 - **The diagnostics** match a plain version of the textbook's formulas, a case worked by hand and the theory for autoregressive series. They warn of chains that are stuck or slow, and of ones that are drifting, apart or too narrow, even if the values are skewed, heavy-tailed or tied.
 - **The chain that's named as apart** is the one that a plain count of every pair gives, even with ties, constant chains and values from 5e-324 to 1e300. One that's a standard deviation off is named among 3 to 200 chains.
 - **A chain that the first release saved** is still read, and goes on to make the same draws, up to rounding. A run that was saved with no stream is still read too.
 
 ## What's checked at run time
-A saved chain's sizes, tuning, bounds and random state are checked as it's read, but it has no checksum, so a damaged one may read back as another valid chain. Some indexes and counts are checked as they're used, and after each draw the random state is checked not to be all zeros, which the generator never makes it. Nothing checks that your gradient is right: a wrong one makes sampling slow or divergent.
+A saved chain's sizes, tuning, table, bounds and random state are checked as it's read, but it has no checksum, so a damaged one may read back as another valid chain. Some indexes and counts are checked as they're used, and after each draw the random state is checked not to be all zeros, which the generator never makes it. Nothing checks that your gradient is right: a wrong one makes sampling slow or divergent.
