@@ -62,7 +62,7 @@ The diagnostics can expose poor mixing, but never prove convergence. Run several
 ## Correlated parameters
 **Turn on `learns_correlations` if your parameters move together,** as a regression's do when its predictors aren't centered. The signs are draws that take hundreds of density calls or hit the depth limit, and few effective draws. With it on, a tilted normal costs about what an untilted one does: a demand model with the calendar year as a predictor falls from 65,000 calls for each effective draw to about 5. It costs few extra calls where nothing is correlated, but doesn't straighten a curved ridge or a funnel. Give it a warm-up of at least 200 draws, since a much shorter one has a single estimate, which may not be enough if the starting scales are far off.
 
-**Its cost grows quickly with the number of parameters, n.** Each step takes time in proportion to n², on top of your density. Each of warm-up's estimates (five, by default) takes time in proportion to n³, and so does checking a table that's given or read back. A table takes 12 n² bytes, in memory or saved as bytes. Warm-up's sums take another 24 n², and an estimate briefly needs about 150 n² in all. With a cheap density, a default warm-up took 0.3 seconds for 100 parameters, 4 seconds for 300, and minutes for 1,000. So leave it off for thousands of parameters. With it off and no table, none of this is paid.
+**Its cost grows quickly with the number of parameters, n.** Each step takes time in proportion to n², on top of your density. Each of warm-up's estimates (five, by default) takes time in proportion to n³, and so does checking a table that's given or read back. A table takes 12 n² bytes, in memory or saved as bytes. Warm-up's sums take another 24 n², and an estimate briefly needs about 150 n² in all. With a cheap density, a default warm-up took 0.3 seconds for 100 parameters, 4 seconds for 300, and 4 minutes for 1,000. So leave it off for thousands of parameters. With it off and no table, none of this is paid.
 
 `chain.tuning.correlations?.rows` is the table, in the parameters' order, or none if the chain has neither learned nor been given one. Like the scales, it's in terms of the log of the distance from one bound, or the log odds between two. It's tuning, and for a target that isn't normal it differs from the draws' own correlations. To start a new chain from an old one's tuning and its last draw:
 
