@@ -140,6 +140,18 @@ test "a chain that was saved in warm-up before there were correlations makes the
   }
 }
 
+// The last release without spacings saved that chain's draws 199 to 212. Don't make them again.
+const unspaced_json: [u8] = embed "golden/run_with_stream.json"
+const unspaced_bytes: [u8] = embed "golden/run_with_stream.bin"
+
+test "a run that was saved before there were spacings is read, and reports its divergence" {
+  run = json.decode<Run>(unspaced_json)
+  expect bytes.try_decode<Run>(unspaced_bytes) == run
+  expect run.warm_up.size == 1 and run.draws.size == 13
+  report = nuts.report([run])
+  expect report.divergences.map(item => item.draw) == [212] and report.depth_limit_hits == 0
+}
+
 test "a saved chain that makes no sense is refused" {
   saved = json.encode(started(1))
   (sound, broken) = each(
