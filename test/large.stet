@@ -36,7 +36,9 @@ fn many_correlations() {
   start = List.filled(300, Parameter { start: 0 })
   var chain = Chain.new(start, walk, random.new(1), Settings { learns_correlations: true })
   calls = chain.sample(walk, 1000).draws.sum(draw => draw.gradient_calls)
-  if calls > 20_000 { fail Wrong { what: "the correlated draws made {calls} calls" } }
+  if calls > 20_000 {
+    fail Wrong { what: "the correlated draws made {calls} calls" }
+  }
 }
 
 fn deep_trajectory() {
