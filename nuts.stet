@@ -84,8 +84,14 @@ pub data Draw {
   stream: Stream? = none,
 }
 
+// `draw` is the index of the draw that diverged.
+pub data SkippedDivergence { draw: Size, divergence: Divergence }
+
+// The trouble met by the draws that a spacing left out. It's all that a run keeps of them.
+pub data Skipped { divergences: List<SkippedDivergence> = [], depth_limit_hits: Size = 0 }
+
 // Some of one chain's draws, in order. Those from warm-up are kept for the divergences they report.
-pub data Run { warm_up: List<Draw> = [], draws: List<Draw> = [] }
+pub data Run { warm_up: List<Draw> = [], draws: List<Draw> = [], skipped: Skipped = Skipped {} }
 
 pub fn Run.add(edit self, take draw: Draw) {
   claim @has_no_divergence() == ((old self).has_no_divergence() and old draw.divergence is none)
@@ -94,6 +100,7 @@ pub fn Run.add(edit self, take draw: Draw) {
     if old draw.is_warm_up { old @warm_up + [old draw] } else { old @warm_up },
   )
   claim identical(@draws, if old draw.is_warm_up { old @draws } else { old @draws + [old draw] })
+  claim identical(@skipped, old @skipped)
 
   if draw.is_warm_up { @warm_up.push(draw) } else { @draws.push(draw) }
 }
@@ -102,9 +109,14 @@ pub fn Run.add(edit self, take draw: Draw) {
 pub fn Run.append(edit self, take later: Run) {
   claim identical(@warm_up, old @warm_up + old later.warm_up)
   claim identical(@draws, old @draws + old later.draws)
+  claim identical(@skipped.divergences, old @skipped.divergences + old later.skipped.divergences)
+  claim @skipped.depth_limit_hits
+    == old @skipped.depth_limit_hits + old later.skipped.depth_limit_hits
 
   @warm_up.append(later.warm_up)
   @draws.append(later.draws)
+  @skipped.divergences.append(later.skipped.divergences)
+  @skipped.depth_limit_hits += later.skipped.depth_limit_hits
 }
 
 // One parameter's value in each draw after warm-up.
@@ -119,7 +131,8 @@ pub fn Run.values(self, parameter: Size) -> List<F64> {
 
 spec fn Run.has_no_divergence(self) -> Bool {
   (every draw in @warm_up { draw.divergence is none })
-    and every draw in @draws { draw.divergence is none }
+    and (every draw in @draws { draw.divergence is none })
+    and @skipped.divergences.is_empty()
 }
 
 pub Draw is Bytes, Json { is_saved = true }

@@ -17,10 +17,10 @@ pub data ApartChain { parameter: Size, chain: Size, share: F64 }
 pub data Report {
   chains: Size,
   parameters: List<Summary>,
-  divergences: List<DivergentDraw>,
+  divergences: List<DivergentDraw>,  // After warm-up, whether the draw was kept or skipped.
   // A few of these are normal, since warm-up tries steps that are too large.
   warm_up_divergences: List<DivergentDraw>,
-  depth_limit_hits: Size,  // After warm-up.
+  depth_limit_hits: Size,  // After warm-up, whether the draw was kept or skipped.
   // The chains in which a parameter kept one value for the first or the last half of the draws.
   stuck_chains: List<Size> = [],
   // Each group of chains that were started with the same random stream, in order.
@@ -30,11 +30,13 @@ pub data Report {
   apart_chains: List<ApartChain> = [],
 }
 
-// Takes one run from each chain. Warm-up draws count only for their divergences.
+// Takes one run from each chain. Warm-up draws count only for their divergences, and skipped draws
+// only for those and their hits of the depth limit.
 pub fn report(runs: [Run]) -> Report fails BadDraws {
   claim if succeeds {
     every chain, run in runs {
       lists_all(result.divergences, chain, run.draws)
+        and lists_skipped(result.divergences, chain, run.skipped)
         and lists_all(result.warm_up_divergences, chain, run.warm_up)
     }
   }
@@ -42,9 +44,12 @@ pub fn report(runs: [Run]) -> Report fails BadDraws {
   // It lists nothing else, and its counts are exact.
   claim if succeeds {
     result.chains == runs.size
-      and result.divergences.size == runs.sum(run => count_divergent(run.draws))
+      and result.divergences.size
+        == runs.sum(run => count_divergent(run.draws) + run.skipped.divergences.size)
       and result.warm_up_divergences.size == runs.sum(run => count_divergent(run.warm_up))
-      and result.depth_limit_hits == runs.sum(run => run.draws.count(draw => draw.hit_depth_limit))
+      and result.depth_limit_hits == runs.sum(
+        run => run.draws.count(draw => draw.hit_depth_limit) + run.skipped.depth_limit_hits
+      )
   }
 
   // Runs that belong together are never refused.
@@ -90,11 +95,12 @@ pub fn report(runs: [Run]) -> Report fails BadDraws {
     }
 
     if run.is_stuck() { stuck_chains.push(chain) }
-    add_divergences(edit divergences, chain, run.draws)
+    divergences.append(run.divergences_after_warm_up(chain))
     add_divergences(edit warm_up_divergences, chain, run.warm_up)
   }
 
-  depth_limit_hits = runs.sum(run => run.draws.count(draw => draw.hit_depth_limit))
+  depth_limit_hits =
+    runs.sum(run => run.draws.count(draw => draw.hit_depth_limit) + run.skipped.depth_limit_hits)
   Report {
     chains: runs.size,
     parameters,
@@ -128,6 +134,24 @@ spec fn Run.has_frozen_parameter(self) -> Bool {
   }
 }
 
+// The skipped draws' divergences go among the kept ones', where they'd be with no spacing.
+fn Run.divergences_after_warm_up(self, chain: Size) -> List<DivergentDraw> {
+  claim lists_all(result, chain, @draws) and lists_skipped(result, chain, @skipped)
+  claim result.size == count_divergent(@draws) + @skipped.divergences.size
+
+  var found = @skipped.divergences.map(item => DivergentDraw {
+    chain,
+    draw: item.draw,
+    divergence: item.divergence,
+  })
+
+  add_divergences(edit found, chain, @draws)
+
+  // A run that was spliced by hand may not be in order of index, and otherwise keeps its own order.
+  if not @skipped.divergences.is_empty() { found.sort_by_int(item => item.draw) }
+  found
+}
+
 fn add_divergences(edit found: List<DivergentDraw>, chain: Size, draws: [Draw]) {
   claim lists_all(found, chain, draws)
   claim found.size == old found.size + count_divergent(draws)
@@ -156,6 +180,16 @@ spec fn lists_all(found: [DivergentDraw], chain: Int, draws: [Draw]) -> Bool {
       any item in found {
         item.chain == chain and item.draw == draw.index and identical(item.divergence, divergence)
       }
+    }
+  }
+}
+
+spec fn lists_skipped(found: [DivergentDraw], chain: Int, skipped: Skipped) -> Bool {
+  every entry in skipped.divergences {
+    any item in found {
+      item.chain == chain
+        and item.draw == entry.draw
+        and identical(item.divergence, entry.divergence)
     }
   }
 }

@@ -1,4 +1,4 @@
-import nuts { Chain, Parameter, Run, Settings }
+import nuts { Chain, Divergence, Parameter, Run, Settings, Skipped, SkippedDivergence }
 import random
 
 // Runs a chain from each start, with one parameter.
@@ -119,6 +119,38 @@ test "warm-up draws that stop at the depth limit aren't counted" {
   expect runs[0].warm_up.any(draw => draw.hit_depth_limit)
   hits = (runs[0].draws + runs[1].draws).count(draw => draw.hit_depth_limit)
   expect nuts.report(runs).depth_limit_hits == hits
+}
+
+fn diverged_at(draw: Size) -> SkippedDivergence {
+  SkippedDivergence {
+    draw,
+    divergence: Divergence { cause: :non_finite_energy, point: [F64(draw)] },
+  }
+}
+
+test "the trouble that skipped draws met is reported in order, from both parts of a run" {
+  var runs = runs_from([0, 1], bowl)
+  runs[1].draws[500].divergence = diverged_at(1500).divergence
+  runs[1].draws[600].hit_depth_limit = true
+  runs[1].skipped = Skipped { divergences: [diverged_at(1200)], depth_limit_hits: 2 }
+  runs[1].append(Run { skipped: Skipped { divergences: [diverged_at(2500)], depth_limit_hits: 4 } })
+
+  report = nuts.report(runs)
+  expect report.divergences.map(item => (item.chain, item.draw, item.divergence.point[0]))
+    == [(1, 1200, 1200.0), (1, 1500, 1500.0), (1, 2500, 2500.0)]
+  expect report.warnings() == [
+    "3 draws diverged after warm-up. In the first, the energy overflowed.",
+    "7 draws stopped at max_depth.",
+  ]
+}
+
+test "a spliced run that skipped nothing has its divergences listed in its own order" {
+  var runs = runs_from([0, 1], bowl)
+  runs[0].draws[900].divergence = diverged_at(1900).divergence
+  runs[1].draws[100].divergence = diverged_at(1100).divergence
+  var spliced = runs[0]
+  spliced.append(runs[1])
+  expect nuts.report([spliced]).divergences.map(item => item.draw) == [1900, 1100]
 }
 
 test "each parameter is summarized from its own values in every chain" {

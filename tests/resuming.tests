@@ -121,7 +121,8 @@ const golden_run_bytes: [u8] = embed "golden/run.bin"
 test "a run that was saved with no stream is read as it was, and no stream is named" {
   run = json.decode<Run>(golden_run_json)
   expect bytes.try_decode<Run>(golden_run_bytes) == run
-  expect json.encode(run).bytes == golden_run_json
+  nothing_skipped = `,"skipped":{"divergences":[],"depth_limit_hits":0}`
+  expect json.encode(run).replace(nothing_skipped, "").bytes == golden_run_json
   expect not nuts.report([run, run]).warnings().any(text => text.contains("stream"))
 }
 
