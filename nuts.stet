@@ -25,6 +25,7 @@ pub type Depth = trajectory.Depth
 pub type Tuning = trajectory.Tuning
 pub type Positive = F64 where 0.0 < it <= F64.max_value()
 pub type Acceptance = F64 where 0.0 < it < 1.0
+pub type Spacing = Int where it >= 1
 
 pub data Parameter {
   start: F64,
@@ -89,6 +90,13 @@ pub data SkippedDivergence { draw: Size, divergence: Divergence }
 
 // The trouble met by the draws that a spacing left out. It's all that a run keeps of them.
 pub data Skipped { divergences: List<SkippedDivergence> = [], depth_limit_hits: Size = 0 }
+
+fn Skipped.add(edit self, take draw: Draw) {
+  if draw.hit_depth_limit { @depth_limit_hits += 1 }
+  if draw.divergence is some(divergence) {
+    @divergences.push(SkippedDivergence { draw: draw.index, divergence })
+  }
+}
 
 // Some of one chain's draws, in order. Those from warm-up are kept for the divergences they report.
 pub data Run { warm_up: List<Draw> = [], draws: List<Draw> = [], skipped: Skipped = Skipped {} }
@@ -244,10 +252,14 @@ pub fn Chain.is_warming_up(self) -> Bool {
   @draws_made < @settings.warm_up_draws
 }
 
-// Finishes any warm-up that's left, and then makes `count` draws. If the density fails, so does
-// this, and the chain is left as it was.
-pub fn Chain.sample<E>(edit self, density: fn([F64], edit [F64]) -> F64 fails E, count: Size) -> Run
-    fails E {
+// Finishes any warm-up that's left, and then makes `count * spacing` draws, and keeps the last of
+// each `spacing`. If the density fails, so does this, and the chain is left as it was.
+pub fn Chain.sample<E>(
+  edit self,
+  density: fn([F64], edit [F64]) -> F64 fails E,
+  count: Size,
+  spacing: Spacing = 1,
+) -> Run fails E {
   claim if fails { identical(self, old self) }
   claim if succeeds { result.draws.size == count and not @is_warming_up() }
   claim if succeeds {
@@ -290,6 +302,7 @@ pub fn Chain.sample<E>(edit self, density: fn([F64], edit [F64]) -> F64 fails E,
       progress.matches(chain, run)
     }
 
+    for _ in 1..spacing { run.skipped.add(chain.next(density)) }
     run.add(chain.next(density))
   }
 

@@ -3,22 +3,7 @@ import bytes
 import json
 import nuts { Chain, Draw, Parameter, Run, Settings }
 import random { Rng }
-
-// The README's example.
-fn sales(point: [F64], edit gradient: [F64]) -> F64 {
-  rate = point[0]
-  gradient[0] = 7.0 / rate - 43.0 / (1.0 - rate)
-  7.0 * rate.ln() + 43.0 * (1.0 - rate).ln()
-}
-
-// Its four chains, with these streams of its seed.
-fn example_chains(streams: [Int]) -> List<Chain> {
-  starts = [0.1, 0.4, 0.6, 0.9]
-  List.filled_by(4, i => {
-    parameters = [Parameter { start: starts[i], low: 0, high: 1 }]
-    Chain.new(parameters, sales, random.stream(2027, streams[i]))
-  })
-}
+import ./targets { example_chains, sales }
 
 fn example_runs(streams: [Int]) -> List<Run> {
   var runs = List<Run>(), chains = example_chains(streams)

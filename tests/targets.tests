@@ -1,6 +1,22 @@
-// Targets and measures that the tests of learned correlations share.
+// Targets and measures that several files of tests share.
 import nuts { Chain, Parameter, Report, Run, Settings }
 import random
+
+// The README's example.
+pub fn sales(point: [F64], edit gradient: [F64]) -> F64 {
+  rate = point[0]
+  gradient[0] = 7.0 / rate - 43.0 / (1.0 - rate)
+  7.0 * rate.ln() + 43.0 * (1.0 - rate).ln()
+}
+
+// Its four chains, with these streams of its seed.
+pub fn example_chains(streams: [Int]) -> List<Chain> {
+  starts = [0.1, 0.4, 0.6, 0.9]
+  List.filled_by(4, i => {
+    parameters = [Parameter { start: starts[i], low: 0, high: 1 }]
+    Chain.new(parameters, sales, random.stream(2027, streams[i]))
+  })
+}
 
 pub const learning = Settings { learns_correlations: true }
 
