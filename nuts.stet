@@ -92,6 +92,8 @@ pub data SkippedDivergence { draw: Size, divergence: Divergence }
 pub data Skipped { divergences: List<SkippedDivergence> = [], depth_limit_hits: Size = 0 }
 
 fn Skipped.add(edit self, take draw: Draw) {
+  claim @divergences.is_empty() == (old @divergences.is_empty() and old draw.divergence is none)
+
   if draw.hit_depth_limit { @depth_limit_hits += 1 }
   if draw.divergence is some(divergence) {
     @divergences.push(SkippedDivergence { draw: draw.index, divergence })
@@ -280,8 +282,8 @@ pub fn Chain.sample<E>(
   // It makes the draws that calls of `next` would, and leaves the chain where they would.
   claim if succeeds { result.warm_up.size == (old self).warm_up_left() }
   claim if succeeds {
-    if (old self).after(result.warm_up.size + count, density) is some(progress) {
-      progress.matches(self, result)
+    if (old self).after(result.warm_up.size + count * spacing, density) is some(progress) {
+      progress.draws.size == count * spacing and progress.matches_spaced(self, result, spacing)
     }
   }
 
@@ -298,11 +300,22 @@ pub fn Chain.sample<E>(
 
   for done in 0..count {
     invariant run.draws.size == done and not chain.is_warming_up()
-    invariant if @after(run.warm_up.size + done, density) is some(progress) {
-      progress.matches(chain, run)
+    invariant if run.has_no_divergence() { dynamics.were_answers_finite() }
+    invariant if @after(run.warm_up.size + done * spacing, density) is some(progress) {
+      progress.draws.size == done * spacing and progress.matches_spaced(chain, run, spacing)
     }
 
-    for _ in 1..spacing { run.skipped.add(chain.next(density)) }
+    for skips in 0..spacing - 1 {
+      invariant run.draws.size == done and not chain.is_warming_up()
+      invariant if run.has_no_divergence() { dynamics.were_answers_finite() }
+      invariant if @after(run.warm_up.size + done * spacing + skips, density) is some(progress) {
+        progress.draws.size == done * spacing + skips
+          and progress.matches_spaced(chain, run, spacing)
+      }
+
+      run.skipped.add(chain.next(density))
+    }
+
     run.add(chain.next(density))
   }
 
@@ -401,7 +414,37 @@ pub spec fn Chain.warm_up_left(self) -> Int { max(@settings.warm_up_draws - @dra
 pub spec data Progress { chain: Chain, warm_up: List<Draw>, draws: List<Draw> }
 
 pub spec fn Progress.matches(self, chain: Chain, run: Run) -> Bool {
-  identical(@chain, chain) and identical(@warm_up, run.warm_up) and identical(@draws, run.draws)
+  identical(@chain, chain)
+    and identical(@warm_up, run.warm_up)
+    and identical(@draws, run.draws)
+    and run.skipped.divergences.is_empty()
+    and run.skipped.depth_limit_hits == 0
+}
+
+// Whether the run keeps the last of each `spacing` draws, and tells of the trouble in all of them.
+// With a spacing of 1, it has every draw and nothing else.
+pub spec fn Progress.matches_spaced(self, chain: Chain, run: Run, spacing: Int) -> Bool {
+  identical(@chain, chain)
+    and identical(@warm_up, run.warm_up)
+    and (every i, draw in run.draws {
+      identical(@draws.get(i * spacing + spacing - 1), some(draw))
+    })
+    and run.tells_of(@draws)
+    and (spacing > 1 or @matches(chain, run))
+}
+
+// Whether each divergence and hit of the depth limit in these draws is in the run, and no others
+// are.
+spec fn Run.tells_of(self, made: [Draw]) -> Bool {
+  (every draw in made {
+    if draw.divergence is some(divergence) {
+      (any kept in @draws { identical(kept, draw) }) or any entry in @skipped.divergences {
+        entry.draw == draw.index and identical(entry.divergence, divergence)
+      }
+    }
+  })
+    and count_divergent(made) == count_divergent(@draws) + @skipped.divergences.size
+    and count_limit_hits(made) == count_limit_hits(@draws) + @skipped.depth_limit_hits
 }
 
 // What this many calls of `next` give, unless one of them fails.

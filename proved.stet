@@ -3,7 +3,9 @@
 import bytes
 import json
 import random { Rng }
-import ./nuts { Chain, Correlations, DivergentDraw, Draw, Parameter, Report, Run, Settings }
+import ./nuts {
+  Chain, Correlations, DivergentDraw, Draw, Parameter, Report, Run, Settings, Spacing,
+}
 
 pub data Answer { log_density: F64, gradient: List<F64> }
 pub data OutOfAnswers {}
@@ -34,8 +36,8 @@ pub fn next(edit chain: Chain, edit answers: List<Answer>) -> Draw {
   chain.next((_, edit gradient) => answer(edit answers, edit gradient))
 }
 
-pub fn sample(edit chain: Chain, count: Size, edit answers: List<Answer>) -> Run {
-  chain.sample((_, edit gradient) => answer(edit answers, edit gradient), count)
+pub fn sample(edit chain: Chain, count: Size, spacing: Spacing, edit answers: List<Answer>) -> Run {
+  chain.sample((_, edit gradient) => answer(edit answers, edit gradient), count, spacing)
 }
 
 // Any table that a chain shows, however it came by it, passes the check that `Chain.new` makes.
@@ -59,8 +61,8 @@ fn look_up(rows: [Row], point: [F64], edit gradient: [F64]) -> F64 {
   row.answer.log_density
 }
 
-pub fn sample_table(edit chain: Chain, count: Size, rows: [Row]) -> Run {
-  chain.sample((point, edit gradient) => look_up(rows, point, edit gradient), count)
+pub fn sample_table(edit chain: Chain, count: Size, spacing: Spacing, rows: [Row]) -> Run {
+  chain.sample((point, edit gradient) => look_up(rows, point, edit gradient), count, spacing)
 }
 
 // A report on a run that was put together from two parts lists the divergences of both.
@@ -77,7 +79,14 @@ pub fn report_resumed(take runs: List<Run>, chain: Size, later: Run) -> Report {
 
 spec fn are_reported(report: Report, chain: Int, run: Run) -> Bool {
   (every draw in run.warm_up { is_listed(report.warm_up_divergences, chain, draw) })
-    and every draw in run.draws { is_listed(report.divergences, chain, draw) }
+    and (every draw in run.draws { is_listed(report.divergences, chain, draw) })
+    and every entry in run.skipped.divergences {
+      any item in report.divergences {
+        item.chain == chain
+          and item.draw == entry.draw
+          and identical(item.divergence, entry.divergence)
+      }
+    }
 }
 
 spec fn is_listed(items: [DivergentDraw], chain: Int, draw: Draw) -> Bool {

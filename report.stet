@@ -47,9 +47,8 @@ pub fn report(runs: [Run]) -> Report fails BadDraws {
       and result.divergences.size
         == runs.sum(run => count_divergent(run.draws) + run.skipped.divergences.size)
       and result.warm_up_divergences.size == runs.sum(run => count_divergent(run.warm_up))
-      and result.depth_limit_hits == runs.sum(
-        run => run.draws.count(draw => draw.hit_depth_limit) + run.skipped.depth_limit_hits
-      )
+      and result.depth_limit_hits
+        == runs.sum(run => count_limit_hits(run.draws) + run.skipped.depth_limit_hits)
   }
 
   // Runs that belong together are never refused.
@@ -165,6 +164,7 @@ fn add_divergences(edit found: List<DivergentDraw>, chain: Size, draws: [Draw]) 
 }
 
 spec fn count_divergent(draws: [Draw]) -> Int { draws.count(draw => draw.divergence is not none) }
+spec fn count_limit_hits(draws: [Draw]) -> Int { draws.count(draw => draw.hit_depth_limit) }
 
 // Whether there are this many draws after warm-up, each with this many finite values.
 spec fn Run.has_shape(self, draws: Int, parameters: Int) -> Bool {
