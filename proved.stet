@@ -172,6 +172,53 @@ pub fn resume_table(
   )
 }
 
+// Stops a spaced run at a kept draw, saves it, reads it back and resumes it, and also runs it
+// unbroken.
+fn spaced_resumed_and_unbroken<E>(
+  chain: Chain,
+  stop: Size,
+  more: Size,
+  spacing: Spacing,
+  format: Format,
+  density: fn([F64], edit [F64]) -> F64 fails E,
+) -> (Outcome, Outcome) fails E {
+  claim if succeeds {
+    if chain.after(chain.warm_up_left() + (stop + more) * spacing, density) is not none {
+      identical(result.0.chain, result.1.chain)
+        and identical(result.0.run.warm_up, result.1.run.warm_up)
+        and identical(result.0.run.draws, result.1.run.draws)
+    }
+  }
+
+  var stopped = chain
+  var run = stopped.sample(density, stop, spacing)
+  var resumed = format.reload(stopped) else panic("every chain reads back")
+  run.append(resumed.sample(density, more, spacing))
+  proof calls_add_up(chain, chain.warm_up_left() + stop * spacing, more * spacing, density)
+
+  var unbroken = chain
+  unbroken_run = unbroken.sample(density, stop + more, spacing)
+  (Outcome { chain: resumed, run }, Outcome { chain: unbroken, run: unbroken_run })
+}
+
+pub fn resume_spaced_table(
+  chain: Chain,
+  stop: Size,
+  more: Size,
+  spacing: Spacing,
+  format: Format,
+  rows: [Row],
+) -> (Outcome, Outcome) {
+  spaced_resumed_and_unbroken(
+    chain,
+    stop,
+    more,
+    spacing,
+    format,
+    (point, edit gradient) => look_up(rows, point, edit gradient),
+  )
+}
+
 proof fn calls_add_up<E>(
   chain: Chain,
   first: Int,

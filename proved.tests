@@ -19,4 +19,7 @@ test "a table of a density's answers can stand in for it, through a stop" {
   (stop, more) = each((0, 5), (4, 5), (10, 5), (13, 2))
   (resumed, unbroken) = resume_table(chain, stop, more, each(Format.all), rows)
   expect resumed == Outcome { chain: recorded, run } and unbroken == resumed
+
+  (spaced, whole) = resume_spaced_table(chain, 1, 1, 2, each(Format.all), rows)
+  expect spaced == whole and spaced.run.draws == [run.draws[1], run.draws[3]]
 }
