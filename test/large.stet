@@ -75,6 +75,17 @@ fn report_on_many(count: Size, length: Size) {
   }
 }
 
+// Every draw diverges, so the report has to put a million skipped ones among those that were kept.
+fn many_skipped_divergences() {
+  var chain =
+    Chain.new([Parameter { start: 0 }], bowl, random.new(1), Settings { warm_up_draws: 0 })
+  run = chain.sample((_, edit _gradient) => F64.nan(), 100_000, spacing: 11)
+  listed = nuts.report([run]).divergences.map(item => item.draw)
+  if listed != List.filled_by(1_100_000, i => i) {
+    fail Wrong { what: "the {listed.size} divergences aren't each draw in order" }
+  }
+}
+
 fn main() {
   many_parameters()
   many_correlations()
@@ -82,4 +93,5 @@ fn main() {
   long_unmixed_chains()
   report_on_many(4, 250_000)
   report_on_many(100_000, 10)
+  many_skipped_divergences()
 }
