@@ -37,7 +37,7 @@ It prints `The rate is about 0.15.` Write the density in the parameters' own uni
 |-|-|
 | `Chain.new(parameters, density, rng, settings, correlations)` | Starts a chain. It fails unless the start is strictly inside its bounds, with a finite density and gradient, and any table of correlations is sound. |
 | `chain.tuning` | The chain's `step_size`, `scales` and `correlations`, at any draw. |
-| `chain.sample(density, count)` | Finishes any warm-up, makes `count` draws, and returns a `Run` with `warm_up` and `draws`. |
+| `chain.sample(density, count, spacing)` | Finishes any warm-up, makes `count` × `spacing` draws, and keeps the last of each `spacing`, which is 1 unless you give it. It returns a `Run` with `warm_up` and `draws`. |
 | `chain.next(density)` | Makes one `Draw`, which may be part of warm-up. `run.add(draw)` puts it in the right list. |
 | `run.values(parameter)` | One parameter's draws after warm-up. |
 | `nuts.report(runs)` | Summarizes each parameter over all the chains, lists each divergence with its chain, draw, cause and point, and names any chains that are stuck, are apart or share a random stream. |
@@ -80,6 +80,19 @@ With `learns_correlations` off, as here, warm-up keeps the table and the scales,
 
 A table is refused unless it has a row and a column for each parameter, is finite and exactly symmetric, has exactly 1 all down its diagonal, and is positive definite. `BadStart.bad_table` says why, with the row and column if one entry is at fault. **It may be very near to singular:** it's accepted if its least eigenvalue is at least 4.5e-16 × n × (n + 1), and may be refused below that, where rounding could hide a singular one. So two parameters may have a correlation of 1 - 3e-15, and a hundred may have an eigenvalue of 5e-12. Warm-up keeps what it learns inside that limit.
 
+## Keeping only every k-th draw
+A model that mixes slowly needs a long run, whose neighboring draws say nearly the same thing. If they won't all fit in memory, give a *spacing*, which is a whole number of at least 1:
+
+```stet
+run = chain.sample(density, 1000, spacing: 100)  // Makes 100,000 draws, and keeps 1,000.
+```
+
+**A spacing saves memory but no time, and makes no estimate better than keeping every draw would.** With 500 parameters, that run takes 8 MB when it's saved, where all of its draws would take 411 MB, and they take equally long to make.
+
+Warm-up's draws are all returned. The counting starts afresh with each request, from its first draw after warm-up, and each request may have its own spacing. A kept draw has the index that it would have had anyway, and the chain ends where it would if you had asked for them all.
+
+The skipped draws aren't among a parameter's values, and don't count toward any estimate, R-hat or effective sample size. **But a report still lists their divergences, and counts their hits of the depth limit,** from `run.skipped`. So `report.divergences` may name a draw that isn't in `run.draws`. Each of those keeps the point where it met trouble, which is the only memory that grows with the spacing.
+
 ## Stopping and resuming
 A `Chain` holds its random stream and the state of its warm-up, and can be saved as bytes or JSON after any draw. So can a `Run`. With `import bytes`:
 
@@ -91,7 +104,7 @@ run.append(resumed.sample(density, 500))
 
 With the same density, and the same releases of Stet and of this package, those are exactly the draws that an unbroken chain would have made. A density may also fail, say to cancel a run. Its failure comes out of `sample` or `next`, and the chain is as it was before that call.
 
-Chains and runs that earlier releases saved are still read. But those releases can't read a chain's bytes from this one, and drop what they don't know from its JSON, such as its correlations or its stream.
+Chains and runs that earlier releases saved are still read. But those releases can't read a run's bytes from this one, nor a chain's if they're from before correlations. They drop what they don't know from its JSON, such as a chain's correlations or the divergences of a run's skipped draws.
 
 ## What's proved
 These hold for calls that return, whatever numbers the density gives. proved.stet has the density that they're proved for, which can answer anything or fail. The proofs see the density's calls through one helper, and that nothing goes round it is only tested.
@@ -112,16 +125,18 @@ These hold for calls that return, whatever numbers the density gives. proved.ste
 - Any table that a chain shows passes the check that a new chain makes. That's because every table is checked as it's made or read, and warm-up drops an estimate that fails.
 - With `learns_correlations` off, a chain that has no table never gains one, and one that has a table keeps it and its scales. That its draws with no table are those of earlier releases is only tested.
 
-**Resuming**
+**Spacing and resuming**
 - Every `Chain` and `Run` reads back exactly as it was saved, from bytes and from JSON.
-- `sample` makes the same draws as repeated calls of `next`, and leaves the same chain.
-- Stopping after any draw, saving, reading back and resuming gives the same run and the same chain as never stopping.
-- `Run.add` and `Run.append` keep every draw, in order.
+- `Run.add` and `Run.append` keep every draw, in order, and all that's recorded of skipped ones.
+- `sample` makes the same draws as repeated calls of `next`, and leaves the same chain. It returns all of warm-up, and then exactly the last of each `spacing` draws, so with a spacing of 1 it returns them all.
+- Whatever the spacing, a run records the index, cause and point of every divergence among those draws, and has their exact numbers of divergences and of hits of the depth limit.
+- With no spacing, stopping after any draw, saving, reading back and resuming gives the same run and the same chain as never stopping.
+- With a spacing, doing so at a kept draw gives the same draws and the same chain. That it gives the same record of skipped draws is only tested.
 
-The second and third are for a density that always gives the same answer at the same point, and for one build of your program.
+All but the first two are for a density that always gives the same answer at the same point, and for one build of your program.
 
 **Reports**
-- A report lists every divergent draw in its runs, even in one that was resumed and appended to. Its counts of those, and of draws that are marked as hitting the depth limit, are exact.
+- A report lists every divergent draw in its runs, kept or skipped, even in a run that was resumed and appended to. Its counts of those, and of draws that are marked as hitting the depth limit, are exact. The list's order is only tested.
 - A report is never refused for runs that have the same number of draws, at least 4, with the same number of finite values in each.
 - If a parameter never moves in some chain, that chain is listed as stuck. That one which moves for only half of its draws is listed, and that a sound one isn't, is only tested.
 - If two runs' draws after warm-up record the same stream, they're listed in a group together. Each group is all the runs that have some one stream, in order, and has at least two. That no group is listed twice, and that each gets its own warning, is only tested.
@@ -134,7 +149,8 @@ The second and third are for a density that always gives the same answer at the 
 - **Learning correlations** finds a normal's table and scales, in units from 1e-30 to 1e6 and with correlations within 1e-12 of -1. It keeps independent parameters cheap, even with fewer draws than parameters, and survives flat densities, stuck parameters and sums that overflow.
 - **The diagnostics** match a plain version of the textbook's formulas, a case worked by hand and the theory for autoregressive series. They warn of chains that are stuck or slow, and of ones that are drifting, apart or too narrow, even if the values are skewed, heavy-tailed or tied.
 - **The chain that's named as apart** is the one that a plain count of every pair gives, even with ties, constant chains and values from 5e-324 to 1e300. One that's a standard deviation off is named among 3 to 200 chains.
-- **A chain that the first release saved** is still read, and goes on to make the same draws, up to rounding. A run that was saved with no stream is still read too.
+- **A spacing** leaves the skipped draws out of a report's estimates. With 500 parameters and a count of 200, the peak memory and the saved run are within 10% of the same at spacings of 1 and 100. With no spacing, the draws and the estimates are those of earlier releases.
+- **A chain that the first release saved** is still read, and goes on to make the same draws, up to rounding. Runs that were saved before there were streams or spacings are still read too.
 
 ## What's checked at run time
-A saved chain's sizes, tuning, table, bounds and random state are checked as it's read, but it has no checksum, so a damaged one may read back as another valid chain. Some indexes and counts are checked as they're used, and after each draw the random state is checked not to be all zeros, which the generator never makes it. Nothing checks that your gradient is right: a wrong one makes sampling slow or divergent.
+A saved chain's sizes, tuning, table, bounds and random state are checked as it's read, but it has no checksum, so a damaged one may read back as another valid chain. A spacing below 1 doesn't compile if it's a constant, and otherwise panics at the call, so check one from outside with `nuts.Spacing.of(n)`. Some indexes and counts are checked as they're used, and after each draw the random state is checked not to be all zeros, which the generator never makes it. Nothing checks that your gradient is right: a wrong one makes sampling slow or divergent.
