@@ -107,17 +107,18 @@ With the same density, and the same releases of Stet and of this package, those 
 Chains and runs that earlier releases saved are still read. But those releases can't read a run's bytes from this one, nor a chain's if they're from before correlations. They drop what they don't know from its JSON, such as a chain's correlations or the divergences of a run's skipped draws.
 
 ## What's proved
-These hold for calls that return, whatever numbers the density gives. proved.stet has the density that they're proved for, which can answer anything or fail. The proofs see the density's calls through one helper, and that nothing goes round it is only tested.
+These hold for calls that return, whatever numbers the density gives, and even if it fails. The proofs follow the one helper that calls your density, and it's only tested that nothing else calls it. **None of them says that the draws follow your distribution, or that warm-up tunes well.** Those are only tested.
 
 **Draws**
 - Every draw, and every point that the density is asked about, is strictly inside the bounds.
 - A chain starts with the step size, scales, table, settings and random stream that you gave it. That it starts at your `start`, and that a sound start is accepted, is only tested.
 - Each draw from `next`, and each after warm-up from `sample`, records the state that its chain's generator began in. A chain whose stream is unknown never gains one.
-- Each draw makes one transition from where the chain is, and gives it the chain's tuning and limits. Once warm-up is over, the step size, the scales and the correlations never change.
+- Each draw comes from one trajectory, which is given the chain's position, tuning and limits. That its steps use that tuning correctly is only tested.
+- Once warm-up is over, the step size, the scales and the correlations never change.
 - A draw's `log_density` is what the density returned for its point.
 - A draw calls the density at most 2^max_depth times, and its `gradient_calls` is the true count.
 - A draw is marked divergent if the density gave a non-finite value or gradient, or if its trajectory's highest and lowest energies are more than `max_energy_error` apart. That the energies are worked out correctly, that an overflowing position is marked too, that sound draws aren't, and which cause and point are given, is only tested.
-- A draw that's marked as hitting the depth limit didn't turn, even in its last doubling, and after warm-up it didn't diverge. One that neither turned nor diverged is always marked. The test for a turn, and which divergent draws of warm-up are marked, are only tested.
+- A draw that's marked as hitting the depth limit made no U-turn, and after warm-up it didn't diverge. One that did neither is always marked. That a marked draw used all of `max_depth`, how a U-turn is recognized, and which divergent draws of warm-up are marked, are only tested.
 - A call that fails leaves the chain as it was.
 
 **Correlations**
@@ -131,23 +132,23 @@ These hold for calls that return, whatever numbers the density gives. proved.ste
 - `sample` makes the same draws as repeated calls of `next`, and leaves the same chain. It returns all of warm-up, and then exactly the last of each `spacing` draws, so with a spacing of 1 it returns them all.
 - Whatever the spacing, a run records the index, cause and point of every divergence among those draws, and has their exact numbers of divergences and of hits of the depth limit.
 - With no spacing, stopping after any draw, saving, reading back and resuming gives the same run and the same chain as never stopping.
-- With a spacing, doing so at a kept draw gives the same draws and the same chain. That it gives the same record of skipped draws is only tested.
+- With a spacing, stopping at a kept draw and resuming with the same spacing gives the same draws and the same chain. That it gives the same record of skipped draws is only tested.
 
 All but the first two are for a density that always gives the same answer at the same point, and for one build of your program.
 
 **Reports**
-- A report lists every divergent draw in its runs, kept or skipped, even in a run that was resumed and appended to. Its counts of those, and of draws that are marked as hitting the depth limit, are exact. The list's order is only tested.
+- A report lists every divergent draw in its runs, kept or skipped, even in a run that was resumed and appended to. Its counts of those, and of draws after warm-up that are marked as hitting the depth limit, are exact. Warm-up's divergences have a list of their own, and its hits of the limit aren't counted. Each list's order is only tested.
 - A report is never refused for runs that have the same number of draws, at least 4, with the same number of finite values in each.
 - If a parameter never moves in some chain, that chain is listed as stuck. That one which moves for only half of its draws is listed, and that a sound one isn't, is only tested.
-- If two runs' draws after warm-up record the same stream, they're listed in a group together. Each group is all the runs that have some one stream, in order, and has at least two. That no group is listed twice, and that each gets its own warning, is only tested.
+- If two runs' draws after warm-up record the same stream, they're listed in a group together. Each group is all the runs that have some one stream, in order, and has at least two. That no group is listed twice is only tested.
 - Given the counts of pairs, a chain is picked as apart exactly when some share is over 0.65 or under 0.35, and it's the first of those farthest from a half. Counting the pairs, and listing that chain with its parameter and share, are only tested.
-- There's a warning exactly when a draw after warm-up diverged or hit the depth limit, a chain is listed as stuck, apart or sharing a stream, or a parameter lacks split, folded and rank R-hats of at most 1.01 and 100 effective draws for each chain. Working out those figures, and the warnings' words, are only tested.
+- A report has no warnings exactly when no draw after warm-up diverged or hit the depth limit, no chain is listed as stuck, apart or sharing a stream, and each of its summaries has all three R-hats at most 1.01 and at least 100 effective draws for each chain. That every parameter has a summary, that its figures are right, and that each trouble gets its own warning in the right words, is only tested.
 
 ## What's only tested
 - **Transitions preserve the target.** A plain model works out exact transition probabilities on fixed orbits, which balance to 13 digits, and the sampler's frequencies are compared with them. Its cases include unequal scales, correlations, and bounded parameters that depend on each other. Chains that start at exact draws are checked to stay on target, with each kind of bound alone, and with four dependent parameters and the scales or table from a real warm-up, or poor ones. The demo is compared with numerical integration.
 - **Warm-up** finds scales from 1e-30 to 1e15, and comes in from a million standard deviations away. On normal targets it ends with much the same step in all those cases, for a `target_acceptance` from 0.65 to 0.999. Above 0.9, starts that are over 1e9 away are given 4000 draws to do it.
 - **Learning correlations** finds a normal's table and scales, in units from 1e-30 to 1e6 and with correlations within 1e-12 of -1. It keeps independent parameters cheap, even with fewer draws than parameters, and survives flat densities, stuck parameters and sums that overflow.
-- **The diagnostics** match a plain version of the textbook's formulas, a case worked by hand and the theory for autoregressive series. They warn of chains that are stuck or slow, and of ones that are drifting, apart or too narrow, even if the values are skewed, heavy-tailed or tied.
+- **The diagnostics** match a plain version of the textbook's formulas, a case worked by hand and the theory for autoregressive series. They warn of chains that are stuck or slow, and of ones that are drifting, apart or too narrow, even if the values are skewed, heavy-tailed or tied. But among dozens of good chains, one that drifts or barely moves can get no warning (bug 1 in REVIEWS.md).
 - **The chain that's named as apart** is the one that a plain count of every pair gives, even with ties, constant chains and values from 5e-324 to 1e300. One that's a standard deviation off is named among 3 to 200 chains.
 - **A spacing** leaves the skipped draws out of a report's estimates. With 500 parameters and a count of 200, the peak memory and the saved run are within 10% of the same at spacings of 1 and 100. With no spacing, the draws and the estimates are those of earlier releases.
 - **A chain that the first release saved** is still read, and goes on to make the same draws, up to rounding. Runs that were saved before there were streams or spacings are still read too.
