@@ -157,3 +157,43 @@ test "chains that only have their warm-up draws in common don't share a stream" 
   runs[1].warm_up = runs[0].warm_up
   expect nuts.report(runs).shared_streams.is_empty()
 }
+
+// A stream of the example's seed, once this many numbers have been taken from it.
+fn moved_on(stream: Int, numbers: Int) -> Rng {
+  var rng = random.stream(2027, stream)
+  for _ in 0..numbers { _ = rng.next() }
+  rng
+}
+
+fn short_run(rng: Rng) -> Run {
+  parameters = [Parameter { start: 0.2, low: 0, high: 1 }]
+  var chain = Chain.new(parameters, sales, rng, Settings { warm_up_draws: 0, max_depth: 2 })
+  chain.sample(sales, 4)
+}
+
+test "chains whose starts were drawn from the generator that they were given share its stream" {
+  var rng = random.new(2027), runs = List<Run>()
+  for _ in 0..4 {
+    start = rng.float()
+    var chain = Chain.new([Parameter { start, low: 0, high: 1 }], sales, rng)
+    runs.push(chain.sample(sales, 1000))
+  }
+
+  report = nuts.report(runs)
+  expect report.shared_streams == [[0, 1, 2, 3]]
+  expect report.warnings() == ["Chains 0, 1, 2 and 3 share a random stream."]
+  expect nuts.report(runs.map(run => json.decode<Run>(json.encode(run)))) == report
+  expect nuts.report(runs.filter_map(run => bytes.try_decode<Run>(bytes.encode(run)))) == report
+}
+
+// Each chain is given as its stream, and how many numbers were taken from that first.
+fn groups_of_moved(chains: [(Int, Int)]) -> List<List<Size>> {
+  nuts.report(
+    chains.map(((stream, numbers)) => short_run(moved_on(stream, numbers)))
+  ).shared_streams
+}
+
+test groups_of_moved {
+  [(0, 20_000), (0, 0), (0, 30_001), (0, 10_000), (1, 0)] => [[0, 1, 3]]
+  [(0, 20_000), (0, 0), (0, 30_001)]                      => []
+}
