@@ -197,3 +197,37 @@ test groups_of_moved {
   [(0, 20_000), (0, 0), (0, 30_001), (0, 10_000), (1, 0)] => [[0, 1, 3]]
   [(0, 20_000), (0, 0), (0, 30_001)]                      => []
 }
+
+// Multiples of 5,000, give or take 1, so that many gaps are just inside or outside the limit.
+data Place { stream: Bit, stretch: Stretch, nudge: Nudge }
+type Bit = Int where 0 <= it <= 1
+type Stretch = Int where 0 <= it <= 8
+type Nudge = Int where 0 <= it <= 2
+type Places = List<Place> where 1 <= it.size <= 8
+
+// The ticket's rule, from the counts of numbers taken and not from the generators' states.
+fn linked_to(first: Size, chains: [(Int, Int)]) -> List<Size> {
+  var group: List<Size> = [first]
+  for _ in chains {
+    for other, (stream, numbers) in chains {
+      if group.any(i => chains[i].0 == stream and (chains[i].1 - numbers).abs() <= 10_000) {
+        group.push_unique(other)
+      }
+    }
+  }
+
+  group.sorted()
+}
+
+test "just the chains that are linked by gaps of at most 10,000 numbers are named, in any order" (
+  places: Places,
+) {
+  chains: List<(Int, Int)> = places.map(place => (place.stream, 5000 * place.stretch + place.nudge))
+  var expected = List<List<Size>>()
+  for first in 0..chains.size {
+    group = linked_to(first, chains)
+    if group.size > 1 { expected.push_unique(group) }
+  }
+
+  expect groups_of_moved(chains) == expected
+}
