@@ -55,7 +55,7 @@ It prints `The rate is about 0.15.` Write the density in the parameters' own uni
 
 The diagnostics can expose poor mixing, but never prove convergence. Run several chains from different starts. Divergences after warm-up mean that the chain may be missing part of the distribution, and dropping those draws doesn't mend that.
 
-**Give each chain its own random stream.** Chains whose generators began in the same state aren't independent, whatever their starts and settings, so the standard error is too small. `report.shared_streams` lists each such group, and there's a warning for each. That includes a run that's listed twice, a chain and its copy, and two stretches of one chain, however they were drawn, saved or resumed. Generators that began in different states aren't compared further, even if one is just a few numbers ahead of the other. The stream is unknown for draws that are built by hand, and for chains and runs that were saved before this package recorded streams, so those are never named.
+**Give each chain its own random stream.** Chains whose generators began in the same state, or a few numbers apart, aren't independent, whatever their starts and settings, so the standard error is too small. Two starting states count as one stream if taking **at most 10,000 numbers,** of 64 bits each, from one gives the other, and so do states that are linked in that way through others in the same report. `report.shared_streams` lists each such group, and there's a warning for each. That includes chains whose starts you drew from the generator that you then gave them, a run that's listed twice, a chain and its copy, and two stretches of one chain, however they were drawn, saved or resumed. Generators that began further apart aren't named, though a chain may well use more than 10,000 numbers. The search takes about 40 microseconds for each chain. The stream is unknown for draws that are built by hand, and for chains and runs that were saved before this package recorded streams, so those are never named.
 
 **Each chain is judged against the rest,** since R-hat averages over the chains, and dozens of good ones can hide a bad one. For one parameter, pair each of a chain's draws after warm-up with each such draw of all the other chains. The chain's *share* is the fraction of pairs in which its own value is greater, with ties counting half. It's *apart* if its share is over 0.65 or under 0.35, and a lone chain never is. For each parameter with a chain that's apart, `report.apart_chains` lists the one whose share is farthest from a half, or the first of those that tie, and a warning names it. For a normal parameter the limit is a gap of about 0.55 standard deviations, and a smaller gap can pass. `summarize` doesn't make this test.
 
@@ -140,7 +140,7 @@ All but the first two are for a density that always gives the same answer at the
 - A report lists every divergent draw in its runs, kept or skipped, even in a run that was resumed and appended to. Its counts of those, and of draws after warm-up that are marked as hitting the depth limit, are exact. Warm-up's divergences have a list of their own, and its hits of the limit aren't counted. Each list's order is only tested.
 - A report is never refused for runs that have the same number of draws, at least 4, with the same number of finite values in each.
 - If a parameter never moves in some chain, that chain is listed as stuck. That one which moves for only half of its draws is listed, and that a sound one isn't, is only tested.
-- If two runs' draws after warm-up record the same stream, they're listed in a group together. Each group is all the runs that have some one stream, in order, and has at least two. That no group is listed twice is only tested.
+- Two starting states in a report that are at most 10,000 numbers apart count as one stream, and a state only ever joins another's stream through such a link. If two runs' draws after warm-up have the same stream, they're listed in a group together. Each group is all the runs that have some one stream, in order, and has at least two. That no group is listed twice is only tested, and so is the helper that takes one number from a state.
 - Given the counts of pairs, a chain is picked as apart exactly when some share is over 0.65 or under 0.35, and it's the first of those farthest from a half. Counting the pairs, and listing that chain with its parameter and share, are only tested.
 - A report has no warnings exactly when no draw after warm-up diverged or hit the depth limit, no chain is listed as stuck, apart or sharing a stream, and each of its summaries has all three R-hats at most 1.01 and at least 100 effective draws for each chain. That every parameter has a summary, that its figures are right, and that each trouble gets its own warning in the right words, is only tested.
 

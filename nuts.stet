@@ -5,8 +5,9 @@
 // parameters' own units, since the package adds the Jacobian for any bounds.
 pub module
 
-part report, streams
+part links, report, streams
 
+import bitset { BitSet }
 import bytes { Bytes }
 import json { Json }
 import random { Rng }

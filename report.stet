@@ -23,7 +23,7 @@ pub data Report {
   depth_limit_hits: Size,  // After warm-up, whether the draw was kept or skipped.
   // The chains in which a parameter kept one value for the first or the last half of the draws.
   stuck_chains: List<Size> = [],
-  // Each group of chains that were started with the same random stream, in order.
+  // Each group of chains that share a random stream, in order.
   shared_streams: List<List<Size>> = [],
   // For each parameter, the chain whose share is farthest from a half, if it's outside 0.35 to
   // 0.65.
@@ -65,8 +65,11 @@ pub fn report(runs: [Run]) -> Report fails BadDraws {
     }
   }
 
-  // Chains that share a stream are named together, and no others are.
-  claim if succeeds { names_sharers(result.shared_streams, runs) }
+  // Chains that share a stream are named together, and no others are. `leaders_of` says which
+  // starting states count as one stream.
+  claim if succeeds {
+    names_sharers(result.shared_streams, runs, leaders_of(streams_of(runs)))
+  }
 
   first_run = runs.first() else fail BadDraws.no_chains
   first = first_run.draws.first() else fail BadDraws.too_few_draws
@@ -107,7 +110,7 @@ pub fn report(runs: [Run]) -> Report fails BadDraws {
     warm_up_divergences,
     depth_limit_hits,
     stuck_chains,
-    shared_streams: shared_streams(runs),
+    shared_streams: shared_streams(runs, leaders_of(streams_of(runs))),
     apart_chains,
   }
 }

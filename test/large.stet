@@ -1,6 +1,6 @@
 // Runs the package at sizes where quadratic work, or memory for each step, would be noticed.
 import math
-import nuts { Chain, Parameter, Settings }
+import nuts { Chain, Parameter, Run, Settings }
 import random
 
 data Wrong { what: Text }
@@ -75,6 +75,22 @@ fn report_on_many(count: Size, length: Size) {
   }
 }
 
+// Each generator is one number ahead of the one before, so following each one's links afresh would
+// take far too long.
+fn many_linked_chains() {
+  var rng = random.new(1), runs = List<Run>()
+  for _ in 0..100_000 {
+    var chain =
+      Chain.new([Parameter { start: rng.float() }], bowl, rng, Settings { warm_up_draws: 0 })
+    runs.push(chain.sample(bowl, 4))
+  }
+
+  groups = nuts.report(runs).shared_streams
+  if groups != [List.filled_by(100_000, i => i)] {
+    fail Wrong { what: "the linked chains are in {groups.size} groups" }
+  }
+}
+
 // Every draw diverges, so the report has to put a million skipped ones among those that were kept.
 fn many_skipped_divergences() {
   var chain =
@@ -93,5 +109,6 @@ fn main() {
   long_unmixed_chains()
   report_on_many(4, 250_000)
   report_on_many(100_000, 10)
+  many_linked_chains()
   many_skipped_divergences()
 }
