@@ -1,6 +1,7 @@
 // R-hat averages over the chains, so a report also judges each chain against all of the others.
-import nuts { ApartChain, Chain, Draw, Parameter, Report, Run }
+import nuts { ApartChain, Chain, Parameter }
 import random
+import ./targets { report_on, report_on_values }
 
 fn normal(mean: F64, x: [F64], edit gradient: [F64]) -> F64 {
   gradient[0] = mean - x[0]
@@ -24,29 +25,6 @@ fn warnings_among_many(odd_mean: F64) -> List<Text> {
 test warnings_among_many {
   1 => ["Chain 5 is apart from the rest in parameter 0: its share is 0.749."]
   0 => []
-}
-
-// The report on runs that are built by hand, from each chain's points.
-fn report_on(chains: [List<List<F64>>]) -> Report {
-  nuts.report(chains.map(points => {
-    Run {
-      draws: List.filled_by(points.size, index => Draw {
-        index,
-        is_warm_up: false,
-        point: points[index],
-        log_density: 0,
-        divergence: none,
-        hit_depth_limit: false,
-        gradient_calls: 2,
-        acceptance: 1,
-      }),
-    }
-  }))
-}
-
-// The same, for chains whose one parameter took these values.
-fn report_on_values(chains: [List<F64>]) -> Report {
-  report_on(chains.map(values => values.map(value => List.filled(1, value))))
 }
 
 fn apart_warnings(chains: [List<F64>]) -> List<Text> {
