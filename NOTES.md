@@ -12,7 +12,7 @@ None.
 6. No draw calls my density more than 2^max_depth times.
 7. Chains that are stuck, drifting or centered in different places don't get good diagnostics.
 8. If two of my chains' generators began at most 10,000 numbers apart, I'm told, and I'm never told so of chains that aren't linked in that way. A stream that's unknown is never named.
-9. However many chains I run, I'm warned if one is apart from the rest, by the rule in README.md.
+9. However many chains I run, I'm warned if one is apart from the rest, drifts or barely moves, by the rules in README.md.
 10. Whatever my density does, any correlations that a chain shows are ones that a new chain would accept.
 11. If I don't ask for correlations, every draw is as it was before they could be learned or given.
 12. Each draw that a spacing keeps is exactly the one that the chain would have made at that place with no spacing.
@@ -39,7 +39,7 @@ None.
 - If nothing varies within any half of any chain, R-hat is infinite and the effective sample size is 0. That size is never more than n × log10(n) for n draws.
 - A chain is stuck if some parameter has one value throughout the first or the last half of its draws. Only a report tests for that. `summarize` doesn't, since a quantity such as a rare event may rightly be constant in one chain.
 - Each draw records its chain's stream, and a report compares those of the draws after warm-up. A run that was spliced from several chains has each one's stream, so it may be in several groups, but it doesn't link them. Groups are listed in order of their first chains, and none is listed twice.
-- Warnings of shared streams, and then of chains that are apart, come after all the others.
+- Warnings of chains that drift or barely move, then of shared streams, and then of chains that are apart, come after all the others. The first are in order of parameter, and then of chain.
 - A spacing below 1 is the caller's mistake, like a negative count: it doesn't compile if it's a constant, and otherwise panics before any draw is made.
 - A report lists the divergences of skipped draws, and counts their hits of the depth limit, just as it would with no spacing. A run that has such a divergence has all of its divergences after warm-up listed by index, even if it was spliced from several chains.
-- Whether a chain is stuck, is apart or shares a stream is judged from its kept draws alone.
+- Whether a chain is stuck, drifts, barely moves, is apart or shares a stream is judged from its kept draws alone.

@@ -40,8 +40,8 @@ It prints `The rate is about 0.15.` Write the density in the parameters' own uni
 | `chain.sample(density, count, spacing)` | Finishes any warm-up, makes `count` × `spacing` draws, and keeps the last of each `spacing`, which is 1 unless you give it. It returns a `Run` with `warm_up` and `draws`. |
 | `chain.next(density)` | Makes one `Draw`, which may be part of warm-up. `run.add(draw)` puts it in the right list. |
 | `run.values(parameter)` | One parameter's draws after warm-up. |
-| `nuts.report(runs)` | Summarizes each parameter over all the chains, lists each divergence with its chain, draw, cause and point, and names any chains that are stuck, are apart or share a random stream. |
-| `report.warnings()` | Describes divergences after warm-up, draws that hit the depth limit, chains that are stuck, are apart or share a random stream, a split, folded or rank R-hat over 1.01, and fewer than 100 effective draws for each chain. |
+| `nuts.report(runs)` | Summarizes each parameter over all the chains, lists each divergence with its chain, draw, cause and point, and names any chains that are stuck, drift or barely move, are apart or share a random stream. |
+| `report.warnings()` | Describes divergences after warm-up, draws that hit the depth limit, chains that are stuck, drift or barely move, are apart or share a random stream, a split, folded or rank R-hat over 1.01, and fewer than 100 effective draws for each chain. |
 | `nuts.summarize(chains)` | The mean, standard deviation, standard error, split, folded and rank R-hats, and effective sample size of any quantity. |
 
 | Setting | Default | What it does |
@@ -58,6 +58,10 @@ The diagnostics can expose poor mixing, but never prove convergence. Run several
 **Give each chain its own random stream.** Chains whose generators began in the same state, or a few numbers apart, aren't independent, whatever their starts and settings, so the standard error is too small. Two starting states count as one stream if taking **at most 10,000 numbers,** of 64 bits each, from one gives the other, and so do states that are linked in that way through others in the same report. `report.shared_streams` lists each such group, and there's a warning for each. That includes chains whose starts you drew from the generator that you then gave them, a run that's listed twice, a chain and its copy, and two stretches of one chain, however they were drawn, saved or resumed. Generators that began further apart aren't named, though a chain may well use more than 10,000 numbers. The search takes about 40 microseconds for each chain. The stream is unknown for draws that are built by hand, and for chains and runs that were saved before this package recorded streams, so those are never named.
 
 **Each chain is judged against the rest,** since R-hat averages over the chains, and dozens of good ones can hide a bad one. For one parameter, pair each of a chain's draws after warm-up with each such draw of all the other chains. The chain's *share* is the fraction of pairs in which its own value is greater, with ties counting half. It's *apart* if its share is over 0.65 or under 0.35, and a lone chain never is. For each parameter with a chain that's apart, `report.apart_chains` lists the one whose share is farthest from a half, or the first of those that tie, and a warning names it. For a normal parameter the limit is a gap of about 0.55 standard deviations, and a smaller gap can pass. `summarize` doesn't make this test.
+
+**A chain that drifts or barely moves is named too,** however many good ones there are. For one parameter, replace each draw after warm-up by its rank among those of all the chains, and cut each chain into ten equal stretches. Let W be the mean variance within a chain's stretches, and B the variance of their means. Its *mobility* is W / (the mean W of all the chains + B), or 0 if W is 0, and is near 1 for a sound chain. `report.unmixed_chains` lists the `parameter`, `chain` and `mobility` of **every chain whose mobility is under 0.5,** and a warning names each.
+
+Among many chains of a normal parameter, that catches a steady drift of about 3 standard deviations, and a chain with about half the right spread. A smaller drift or narrowing can pass, and so can a chain that's trapped for less than half of its draws, or one that crosses the whole range slowly but several times in each stretch. So can a lone chain that's too narrow, and one of just two that's off to one side of the other, though those two are then apart. Chains of fewer than 100 draws aren't judged, though they nearly always get a warning of too few effective draws. A sound chain with just 100 effective draws is named about once in 5,000 times, and with 150 none of 20,000 was. One that's far from all the rest may be named as well as being apart, since its ranks barely move.
 
 ## Correlated parameters
 **Turn on `learns_correlations` if your parameters move together,** as a regression's do when its predictors aren't centered. The signs are draws that take hundreds of density calls or hit the depth limit, and few effective draws. With it on, a tilted normal costs about what an untilted one does: a demand model with the calendar year as a predictor falls from 65,000 calls for each effective draw to about 5. It costs few extra calls where nothing is correlated, but doesn't straighten a curved ridge or a funnel. Give it a warm-up of at least 200 draws, since a much shorter one has a single estimate, which may not be enough if the starting scales are far off.
@@ -142,14 +146,16 @@ All but the first two are for a density that always gives the same answer at the
 - If a parameter never moves in some chain, that chain is listed as stuck. That one which moves for only half of its draws is listed, and that a sound one isn't, is only tested.
 - Two starting states in a report that are at most 10,000 numbers apart count as one stream, and a state only ever joins another's stream through such a link. If two runs' draws after warm-up have the same stream, they're listed in a group together. Each group is all the runs that have some one stream, in order, and has at least two. That no group is listed twice is only tested, and so is the helper that takes one number from a state.
 - Given the counts of pairs, a chain is picked as apart exactly when some share is over 0.65 or under 0.35, and it's the first of those farthest from a half. Counting the pairs, and listing that chain with its parameter and share, are only tested.
-- A report has no warnings exactly when no draw after warm-up diverged or hit the depth limit, no chain is listed as stuck, apart or sharing a stream, and each of its summaries has all three R-hats at most 1.01 and at least 100 effective draws for each chain. That every parameter has a summary, that its figures are right, and that each trouble gets its own warning in the right words, is only tested.
+- Given the chains' mobilities, just those under 0.5 are picked. Working them out, and listing those chains with their parameters, are only tested.
+- A report has no warnings exactly when no draw after warm-up diverged or hit the depth limit, no chain is listed as stuck, unmixed, apart or sharing a stream, and each of its summaries has all three R-hats at most 1.01 and at least 100 effective draws for each chain. That every parameter has a summary, that its figures are right, and that each trouble gets its own warning in the right words, is only tested.
 
 ## What's only tested
 - **Transitions preserve the target.** A plain model works out exact transition probabilities on fixed orbits, which balance to 13 digits, and the sampler's frequencies are compared with them. Its cases include unequal scales, correlations, and bounded parameters that depend on each other. Chains that start at exact draws are checked to stay on target, with each kind of bound alone, and with four dependent parameters and the scales or table from a real warm-up, or poor ones. The demo is compared with numerical integration.
 - **Warm-up** finds scales from 1e-30 to 1e15, and comes in from a million standard deviations away. On normal targets it ends with much the same step in all those cases, for a `target_acceptance` from 0.65 to 0.999. Above 0.9, starts that are over 1e9 away are given 4000 draws to do it.
 - **Learning correlations** finds a normal's table and scales, in units from 1e-30 to 1e6 and with correlations within 1e-12 of -1. It keeps independent parameters cheap, even with fewer draws than parameters, and survives flat densities, stuck parameters and sums that overflow.
-- **The diagnostics** match a plain version of the textbook's formulas, a case worked by hand and the theory for autoregressive series. They warn of chains that are stuck or slow, and of ones that are drifting, apart or too narrow, even if the values are skewed, heavy-tailed or tied. But among dozens of good chains, one that drifts or barely moves can get no warning (bug 1 in REVIEWS.md).
+- **The diagnostics** match a plain version of the textbook's formulas, a case worked by hand and the theory for autoregressive series. They warn of chains that are stuck or slow, and of ones that are drifting, apart or too narrow, even if the values are skewed, heavy-tailed or tied.
 - **The chain that's named as apart** is the one that a plain count of every pair gives, even with ties, constant chains and values from 5e-324 to 1e300. One that's a standard deviation off is named among 3 to 200 chains.
+- **The chains that are named as drifting or barely moving** are those that a plain version of the rule gives. Seven kinds of such trouble are named among 2 to 120 chains, whatever the values' shape, and a drift among 1,000. The example gets no warning with 200 chains.
 - **A spacing** leaves the skipped draws out of a report's estimates. With 500 parameters and a count of 200, the peak memory and the saved run are within 10% of the same at spacings of 1 and 100. With no spacing, the draws and the estimates are those of earlier releases.
 - **A chain that the first release saved** is still read, and goes on to make the same draws, up to rounding. Runs that were saved before there were streams or spacings are still read too.
 

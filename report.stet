@@ -14,6 +14,9 @@ pub data DivergentDraw { chain: Size, draw: Size, divergence: Divergence }
 // `share` is how often the chain's value is greater than another chain's, with ties counting half.
 pub data ApartChain { parameter: Size, chain: Size, share: F64 }
 
+// `mobility` is near 1 for a sound chain, and near 0 for one that drifts far or barely moves.
+pub data UnmixedChain { parameter: Size, chain: Size, mobility: F64 }
+
 pub data Report {
   chains: Size,
   parameters: List<Summary>,
@@ -28,6 +31,8 @@ pub data Report {
   // For each parameter, the chain whose share is farthest from a half, if it's outside 0.35 to
   // 0.65.
   apart_chains: List<ApartChain> = [],
+  // For each parameter, every chain that drifts or barely moves, which is a mobility under 0.5.
+  unmixed_chains: List<UnmixedChain> = [],
 }
 
 // Takes one run from each chain. Warm-up draws count only for their divergences, and skipped draws
@@ -78,14 +83,23 @@ pub fn report(runs: [Run]) -> Report fails BadDraws {
   }
 
   var parameters = List<Summary>(), apart_chains = List<ApartChain>()
+  var unmixed_chains = List<UnmixedChain>()
   for index in 0..first.point.size {
     invariant parameters.size == index
     invariant index == 0 or every run in runs { run.draws.size >= 4 }
 
-    (summary, apart) = diagnostics.examine(runs.map(run => run.values(index)))
+    (summary, apart, unmixed) = diagnostics.examine(runs.map(run => run.values(index)))
     parameters.push(summary)
     if apart is some(found) {
       apart_chains.push(ApartChain { parameter: index, chain: found.chain, share: found.share })
+    }
+
+    for low in unmixed {
+      unmixed_chains.push(UnmixedChain {
+        parameter: index,
+        chain: low.chain,
+        mobility: low.mobility,
+      })
     }
   }
 
@@ -112,6 +126,7 @@ pub fn report(runs: [Run]) -> Report fails BadDraws {
     stuck_chains,
     shared_streams: shared_streams(runs, leaders_of(streams_of(runs))),
     apart_chains,
+    unmixed_chains,
   }
 }
 
@@ -213,8 +228,10 @@ pub fn Report.warnings(self) -> List<Text> {
       and summary.effective_sample_size >= 100.0 * F64(@chains)
   }
 
-  spec has_no_bad_chains =
-    @stuck_chains.is_empty() and @shared_streams.is_empty() and @apart_chains.is_empty()
+  spec has_no_bad_chains = @stuck_chains.is_empty()
+    and @shared_streams.is_empty()
+    and @apart_chains.is_empty()
+    and @unmixed_chains.is_empty()
 
   claim result.is_empty() == (has_no_bad_draws and has_no_bad_chains and has_mixed)
 
@@ -243,6 +260,11 @@ pub fn Report.warnings(self) -> List<Text> {
     if not (size >= min_effective_draws_per_chain * F64(@chains)) {
       warnings.push("Parameter {index} has an effective sample size of only {size.to_fixed(0)}.")
     }
+  }
+
+  for found in @unmixed_chains {
+    which = "Chain {found.chain} drifts or barely moves in parameter {found.parameter}"
+    warnings.push("{which}: its mobility is {found.mobility.to_fixed(3)}.")
   }
 
   for chains in @shared_streams {

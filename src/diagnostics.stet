@@ -3,6 +3,7 @@
 import math
 import ./apart { Apart }
 import ./autocovariance { mean_autocovariance }
+import ./mobility { Low }
 
 // What some chains say about one quantity. If nothing varies within any half of a chain, there's no
 // sign of mixing at all, so the R-hats and the standard error are infinite and the sample size
@@ -40,13 +41,13 @@ pub fn summarize(chains: [List<F64>]) -> Summary fails BadDraws {
   summary_of(chains, order_of(chains))
 }
 
-// Also looks for a chain that's apart. Sorting takes much of the time, so the two share it.
-pub fn examine(chains: [List<F64>]) -> (Summary, Apart?) fails BadDraws {
+// Also judges each chain against the rest. Sorting takes much of the time, so they share it.
+pub fn examine(chains: [List<F64>]) -> (Summary, Apart?, List<Low>) fails BadDraws {
   claim succeeds == can_be_judged(chains)
 
   check_draws(chains)
   order = order_of(chains)
-  (summary_of(chains, order), apart.find(chains, order))
+  (summary_of(chains, order), apart.find(chains, order), mobility.find_low(ranks_of(chains, order)))
 }
 
 spec fn can_be_judged(chains: [List<F64>]) -> Bool {
