@@ -3,32 +3,7 @@ import bytes
 import json
 import nuts { Chain, Parameter, Run, Settings }
 import random
-import ./targets { Fit, Series, fit, learning, table_of, zeros }
-
-data Week { log_price: F64, promotion: F64, year: F64, sales: F64 }
-
-const weeks: List<Week> = List.filled_by(104, week => {
-  price = F64(18 + week % 5)
-  (promotion, lift) = if week % 7 == 0 { (1.0, 1.35) } else { (0.0, 1.0) }
-  sales = (200.0 * (price / 20.0).pow(-1.8) * lift).round()
-  Week { log_price: price.ln(), promotion, year: 2025.0 + F64(week) / 52.0, sales }
-})
-
-fn demand(point: [F64], edit gradient: [F64]) -> F64 {
-  var total = -point.sum(x => x * x) / 200.0
-  for i, x in point { gradient[i] = -x / 100.0 }
-  for week in weeks {
-    log_mean =
-      point[0] + point[1] * week.log_price + point[2] * week.promotion + point[3] * week.year
-    mean = log_mean.exp()
-    total += week.sales * log_mean - mean
-    for i, predictor in [1.0, week.log_price, week.promotion, week.year] {
-      gradient[i] += (week.sales - mean) * predictor
-    }
-  }
-
-  total
-}
+import ./targets { Fit, Series, demand, fit, learning, table_of, weeks, zeros }
 
 test "a demand model with the calendar year is cheap, and its tuning can be reused" {
   set_time_limit(120s)

@@ -18,6 +18,32 @@ pub fn example_chains(streams: [Int]) -> List<Chain> {
   })
 }
 
+pub data Week { log_price: F64, promotion: F64, year: F64, sales: F64 }
+
+pub const weeks: List<Week> = List.filled_by(104, week => {
+  price = F64(18 + week % 5)
+  (promotion, lift) = if week % 7 == 0 { (1.0, 1.35) } else { (0.0, 1.0) }
+  sales = (200.0 * (price / 20.0).pow(-1.8) * lift).round()
+  Week { log_price: price.ln(), promotion, year: 2025.0 + F64(week) / 52.0, sales }
+})
+
+// The README's demand model.
+pub fn demand(point: [F64], edit gradient: [F64]) -> F64 {
+  var total = -point.sum(x => x * x) / 200.0
+  for i, x in point { gradient[i] = -x / 100.0 }
+  for week in weeks {
+    log_mean =
+      point[0] + point[1] * week.log_price + point[2] * week.promotion + point[3] * week.year
+    mean = log_mean.exp()
+    total += week.sales * log_mean - mean
+    for i, predictor in [1.0, week.log_price, week.promotion, week.year] {
+      gradient[i] += (week.sales - mean) * predictor
+    }
+  }
+
+  total
+}
+
 pub const learning = Settings { learns_correlations: true }
 
 // Numbers i and j have a correlation of `tie` to the power |i - j|.
@@ -49,16 +75,17 @@ pub fn Fit.add(edit self, take chain: Chain, density: fn([F64], edit [F64]) -> F
   @chains.push(running)
 }
 
-// Four chains, with streams 0 to 3 of seed 2027, that each make 1,000 draws.
+// Four chains, with streams 0 to 3 of the seed, that each make 1,000 draws.
 pub fn fit(
   parameters: [Parameter],
   density: fn([F64], edit [F64]) -> F64,
   settings: Settings = learning,
   table_given: List<List<F64>>? = none,
+  seed: Int = 2027,
 ) -> Fit {
   var found = Fit {}
   for index in 0..4 {
-    rng = random.stream(2027, index)
+    rng = random.stream(seed, index)
     found.add(Chain.new(parameters, density, rng, settings, table_given), density)
   }
 
