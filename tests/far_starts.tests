@@ -1,6 +1,7 @@
 // Starts that are so far off that the log density's last digit is worth more than 1.
-import nuts { Parameter, Settings }
-import ./targets { demand, fit }
+import nuts { Chain, Parameter, Settings }
+import random
+import ./targets { demand, fit, is_about }
 
 test "the demand model comes in from a start that's too high" {
   set_time_limit(120s)
@@ -22,4 +23,56 @@ test "the log of a rate comes in from a start that's too high" {
   expect (report.parameters[0].mean - 5.296).abs() < 0.01
   expect (report.parameters[0].standard_deviation - 0.071).abs() < 0.01
   expect report.divergences.is_empty()
+}
+
+type Slope = exponential | two_sided | quartic | normal
+type Height = Int where 16 <= it <= 290
+type Decade = Int where -3 <= it <= 3
+
+// Each is within a tenth or so of a standard normal, near its peak. Returns the log density and its
+// slope.
+fn Slope.at(self, z: F64) -> (F64, F64) {
+  match self {
+    :exponential => (10.0 * z - 100.0 * (z / 10.0).exp(), 10.0 - 10.0 * (z / 10.0).exp())
+    :two_sided => (-100.0 * (z / 10.0).cosh(), -10.0 * (z / 10.0).sinh())
+    :quartic => (-z * z / 2.0 - (z / 4.0).powi(4), -z - (z / 4.0).powi(3))
+    :normal => (-z * z / 2.0, -z)
+  }
+}
+
+// About where the log density is this far below its peak.
+fn Slope.place_of(self, drop: F64) -> F64 {
+  match self {
+    :exponential | :two_sided => 10.0 * (drop / 100.0).ln()
+    :quartic => 4.0 * drop.pow(0.25)
+    :normal => (2.0 * drop).sqrt()
+  }
+}
+
+// The second parameter is a standard normal.
+fn Slope.density(self, unit: F64, point: [F64], edit gradient: [F64]) -> F64 {
+  (log_density, slope) = @at(point[0] / unit)
+  gradient.copy_from([slope / unit, -point[1]])
+  log_density - point[1].powi(2) / 2.0
+}
+
+test "a chain comes in down any slope, from any height, and frees the parameter beside it" (
+  slope: Slope,
+  height: Height,
+  decade: Decade,
+  learns_correlations: Bool,
+  seed: u8,
+) {
+  unit = 10.0.pow(F64(decade))
+  start = unit * slope.place_of(10.0.pow(F64(height)))
+  var chain = Chain.new(
+    [Parameter { start }, Parameter { start: 0 }],
+    (x, edit gradient) => slope.density(unit, x, edit gradient),
+    random.new(seed),
+    Settings { learns_correlations },
+  )
+
+  run = chain.sample((x, edit gradient) => slope.density(unit, x, edit gradient), 500)
+  expect is_about(run.values(0), 0, unit) and is_about(run.values(1), 0, 1)
+  expect run.draws.all(draw => draw.divergence is none and draw.gradient_calls <= 32)
 }
