@@ -153,6 +153,22 @@ test "a run that was saved before there were spacings is read, and reports its d
   expect report.divergences.map(item => item.draw) == [212] and report.depth_limit_hits == 0
 }
 
+// The last release without descents saved this as its warm-up ended. It started 1e9 away, and
+// learned correlations. Don't make it again.
+const warmed_json: [u8] = embed "golden/chain_warmed_up.json"
+const warmed_bytes: [u8] = embed "golden/chain_warmed_up.bin"
+
+test "a chain that was saved after an older warm-up makes the draws it did" {
+  var chain = json.decode<Chain>(warmed_json)
+  expect bytes.try_decode<Chain>(warmed_bytes) == chain
+  run = chain.sample(target, 100)
+  expect run.draws.sum(draw => draw.gradient_calls) == 813
+  expect (run.draws.sum(draw => draw.acceptance) - 88.18514675534144).abs() < 1e-9
+  for i, value in [-2.616964654767565, 1.609485029120934, 0.6796663744366681] {
+    expect (run.draws[99].point[i] - value).abs() < 1e-9
+  }
+}
+
 test "a saved chain that makes no sense is refused" {
   saved = json.encode(started(1))
   (sound, broken) = each(

@@ -136,6 +136,9 @@ pub fn report_on_values(chains: [List<F64>]) -> Report {
 
 // Whether a parameter's values have about this center and spread, as they do if a chain is free.
 pub fn is_about(values: [F64], mean: F64, deviation: F64) -> Bool {
-  summary = nuts.summarize([values.map(value => (value - mean) / deviation)]) catch _ { return false }
+  summary = nuts.summarize([values.map(value => (value - mean) / deviation)]) catch _ {
+    return false
+  }
+
   summary.mean.abs() < 0.5 and 0.7 < summary.standard_deviation < 1.4
 }
