@@ -14,9 +14,10 @@ None.
 8. If two of my chains' generators began at most 10,000 numbers apart, I'm told, and I'm never told so of chains that aren't linked in that way. A stream that's unknown is never named.
 9. However many chains I run, I'm warned if one is apart from the rest, drifts or barely moves, by the rules in README.md.
 10. Whatever my density does, any correlations that a chain shows are ones that a new chain would accept.
-11. If I don't ask for correlations, every draw is as it was before they could be learned or given.
+11. If I don't ask for correlations, every draw is as it was before they could be learned or given, unless warm-up had to free my chain.
 12. Each draw that a spacing keeps is exactly the one that the chain would have made at that place with no spacing.
-13. If I give no spacing, or 1, every draw and every report is as it was before there were spacings.
+13. If I give no spacing, or 1, every draw and every report is as it was before there were spacings, unless warm-up had to free my chain, and apart from the warnings of linked generators and of low mobility.
+14. Whatever warm-up does to free a chain, its tuning is frozen afterwards, its draws follow my distribution, and no draw passes the limit on calls.
 
 ## Other rules that a user would notice
 - A parameter with one bound is sampled as the log of its distance from it, and one with two as its log odds. A trajectory that comes so near a bound that the value rounds to it is divergent.
@@ -27,6 +28,7 @@ None.
 - A table is refused, at the start or in a saved chain, unless it has a row and a column for each parameter, is finite and exactly symmetric, has exactly 1 all down its diagonal, and is positive definite. Sizes are checked first, then that every entry is finite, and the first fault is named. Of two entries that differ across the diagonal, that's the upper one. An entry of 1 or more in size, off the diagonal, is named too.
 - A saved chain holds its table's Cholesky factor beside the table, and is refused if they don't match. So a table can't be changed by editing a saved chain.
 - A warm-up of 1000 draws tunes only the step size for 75, then estimates the scales in windows of 25, 50, 100, 200 and 450, and fits the step size in the last 100. Other lengths follow the same pattern, and one of under 46 draws leaves the scales and the correlations alone.
+- A *descent* begins if the energy is over 4.5e15 at a chain's first draw, or at a later one of warm-up that halves it. It goes on while each draw halves an energy that's over 1000. The windows are then fitted into the draws that are left, after an opening of at most 15.
 - If a window ends with the step size far too small, its search starts over from a step of at least one scale. So a few draws may diverge late in warm-up too.
 - A `target_acceptance` above 0.99 is approached slowly, so 0.999 usually gives 0.993 to 0.998. With one above 0.9, a start that's more than about 1e9 times its `scale` from the bulk may need a longer warm-up.
 - An energy error is the gap between the highest and the lowest energy on a trajectory. The usual rule counts only a rise from the starting energy, which doesn't quite preserve the target.

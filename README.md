@@ -63,6 +63,11 @@ The diagnostics can expose poor mixing, but never prove convergence. Run several
 
 Among many chains of a normal parameter, that catches a steady drift of about 3 standard deviations, and a chain with about half the right spread. A smaller drift or narrowing can pass, and so can a chain that's trapped for less than half of its draws, or one that crosses the whole range slowly but several times in each stretch. So can a lone chain that's too narrow, and one of just two that's off to one side of the other, though those two are then apart. Chains of fewer than 100 draws aren't judged, though they nearly always get a warning of too few effective draws. A sound chain with just 100 effective draws is named about once in 5,000 times, and with 150 none of 20,000 was. One that's far from all the rest may be named as well as being apart, since its ranks barely move.
 
+## What warm-up can recover from
+**A distant start.** If the log density is below -4.5e15 where a chain starts, warm-up first brings it down the slope, and tunes with the draws that are left. That works from any start that `Chain.new` accepts, but takes draws: on an exponential slope, as in a Poisson model, it's one for each 2 that the log of the mean is too high. So a log mean of 200 uses 100 of warm-up's draws, and the highest possible one about 350. Add those to a short warm-up.
+
+A start can still be too far off if several parameters need very different scales, and the chain has a long way to go in the wider ones. With the default scales, a log mean of 200 comes in beside a parameter whose deviation is 1e-6, but not one whose deviation is 1e-12. Nor does a regression on counts of ten million whose log means start in the hundreds. The report then warns. Give a nearer start, a rough `scale` or a longer warm-up.
+
 ## Correlated parameters
 **Turn on `learns_correlations` if your parameters move together,** as a regression's do when its predictors aren't centered. The signs are draws that take hundreds of density calls or hit the depth limit, and few effective draws. With it on, a tilted normal costs about what an untilted one does: a demand model with the calendar year as a predictor falls from 65,000 calls for each effective draw to about 5. It costs few extra calls where nothing is correlated, but doesn't straighten a curved ridge or a funnel. Give it a warm-up of at least 200 draws, since a much shorter one has a single estimate, which may not be enough if the starting scales are far off.
 
@@ -108,7 +113,7 @@ run.append(resumed.sample(density, 500))
 
 With the same density, and the same releases of Stet and of this package, those are exactly the draws that an unbroken chain would have made. A density may also fail, say to cancel a run. Its failure comes out of `sample` or `next`, and the chain is as it was before that call.
 
-Chains and runs that earlier releases saved are still read. But those releases can't read a run's bytes from this one, nor a chain's if they're from before correlations. They drop what they don't know from its JSON, such as a chain's correlations or the divergences of a run's skipped draws.
+Chains and runs that earlier releases saved are still read, and a chain that had finished its warm-up goes on to exactly the same draws. But those releases can't read a chain's bytes from this one, nor a run's if they're from before spacings. They drop what they don't know from its JSON, such as a chain's correlations or the divergences of a run's skipped draws.
 
 ## What's proved
 These hold for calls that return, whatever numbers the density gives, and even if it fails. The proofs follow the one helper that calls your density, and it's only tested that nothing else calls it. **None of them says that the draws follow your distribution, or that warm-up tunes well.** Those are only tested.
@@ -151,7 +156,7 @@ All but the first two are for a density that always gives the same answer at the
 
 ## What's only tested
 - **Transitions preserve the target.** A plain model works out exact transition probabilities on fixed orbits, which balance to 13 digits, and the sampler's frequencies are compared with them. Its cases include unequal scales, correlations, and bounded parameters that depend on each other. Chains that start at exact draws are checked to stay on target, with each kind of bound alone, and with four dependent parameters and the scales or table from a real warm-up, or poor ones. The demo is compared with numerical integration.
-- **Warm-up** finds scales from 1e-30 to 1e15, and comes in from a million standard deviations away. On normal targets it ends with much the same step in all those cases, for a `target_acceptance` from 0.65 to 0.999. Above 0.9, starts that are over 1e9 away are given 4000 draws to do it.
+- **Warm-up** finds scales from 1e-30 to 1e15, and comes in from a million standard deviations away. On normal targets it ends with much the same step in all those cases, for a `target_acceptance` from 0.65 to 0.999. Above 0.9, starts that are over 1e9 away are given 4000 draws to do it. It comes down exponential, quartic and normal slopes from log densities as low as -1e290.
 - **Learning correlations** finds a normal's table and scales, in units from 1e-30 to 1e6 and with correlations within 1e-12 of -1. It keeps independent parameters cheap, even with fewer draws than parameters, and survives flat densities, stuck parameters and sums that overflow.
 - **The diagnostics** match a plain version of the textbook's formulas, a case worked by hand and the theory for autoregressive series. They warn of chains that are stuck or slow, and of ones that are drifting, apart or too narrow, even if the values are skewed, heavy-tailed or tied.
 - **The chain that's named as apart** is the one that a plain count of every pair gives, even with ties, constant chains and values from 5e-324 to 1e300. One that's a standard deviation off is named among 3 to 200 chains.

@@ -58,6 +58,7 @@ pub data Transition {
   gradient_calls: Int,
   acceptance: F64,
   energy_range: EnergyRange,
+  start_energy: F64,
 }
 
 // Whether any of the tests for a U-turn so far has found one.
@@ -294,6 +295,7 @@ fn Trajectory.finish(take self, hit_depth_limit: Bool) -> Transition {
     divergence: @divergence,
     hit_depth_limit,
     energy_range: @energy_range,
+    start_energy: @start_energy,
     gradient_calls: @gradient_calls,
     acceptance: if @steps == 0 { 0 } else { @acceptance_sum / F64(@steps) },
   }

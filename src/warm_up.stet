@@ -3,16 +3,21 @@
 // The step size is tuned throughout. After an opening in which the chain finds the bulk of the
 // target, the scales, and the correlations if those are wanted, are estimated afresh in each of a
 // series of windows that double in length. A closing stretch then fits the step size to the last
-// ones.
+// ones. If a chain starts very far off, all of that waits until it has come in.
 import ./covariance { Moments }
+import ./descent
 import ./dynamics { Site }
 import ./step_size { StepSearch }
 import ./trajectory { Transition, Tuning }
 
-// `moments` takes far more memory than the rest, so it's only there during a window, in a warm-up
-// that learns correlations.
-pub data Tuner { search: StepSearch, spreads: List<Spread>, moments: Moments? = none }
-  where moments is none or moments?.position_means.size == spreads.size
+pub data Tuner {
+  search: StepSearch,
+  spreads: List<Spread>,
+  // This takes far more memory than the rest, so it's only there during a window, in a warm-up that
+  // learns correlations.
+  moments: Moments? = none,
+  arrival: Size = 0,  // The index after the last draw of a descent, or 0 if there hasn't been one.
+} where moments is none or moments?.position_means.size == spreads.size
 
 pub fn Tuner.new(tuning: Tuning) -> Tuner {
   spreads = List.filled(tuning.scales.size, Spread {})
@@ -38,13 +43,25 @@ pub fn Tuner.learn(
   trial = @search.learn(target_acceptance - moved.acceptance)
   propose(edit tuning.step_size, if index + 1 == length { @search.best() } else { trial })
 
-  window = window_around(index, length) else return
+  if descent.is_under_way(moved, index, @arrival) { @start_over(index, moved.site, edit tuning) }
+
+  window = window_around(index, length, @arrival) else return
   count = F64(index + 1 - window.start)
   if learns_correlations and @moments is none { @moments = Moments.new(@spreads.size) }
   @observe(moved.site, tuning.scales, count)
   if index + 1 == window.end {
     @rescale(edit tuning, count, target_acceptance, learns_correlations)
   }
+}
+
+// Nothing that was learned further up a slope holds lower down. The search would be slow to forget
+// its small steps, and the steepest gradients would swamp the rest of their window.
+fn Tuner.start_over(edit self, index: Size, site: Site, edit tuning: Tuning) {
+  propose(edit tuning.step_size, descent.next_step(site, tuning))
+  @search = StepSearch.new(tuning.step_size)
+  @spreads.fill(Spread {})
+  @moments = none
+  @arrival = index + 1
 }
 
 fn Tuner.observe(edit self, site: Site, scales: [F64], count: F64) {
@@ -119,10 +136,12 @@ const first_window = 25
 // The draws from `start` up to but not including `end`.
 data Window { start: Int, end: Int }
 
-// The window that a draw is in, in a warm-up of this length.
-fn window_around(index: Size, length: Size) -> Window? {
-  opening = min(75, length * 15 / 100)
-  closing = max(min(50, length / 3), length / 10)
+// The window that a draw is in, in a warm-up of this length. After a descent, the windows are
+// fitted into what's left, and the chain has already done most of the opening's work.
+fn window_around(index: Size, length: Size, arrival: Size) -> Window? {
+  left = length - arrival
+  opening = arrival + min(if arrival == 0 { 75 } else { 15 }, left * 15 / 100)
+  closing = max(min(50, left / 3), left / 10)
   last_end = length - closing
   if not (opening <= index < last_end) or last_end - opening < first_window { return none }
 

@@ -1,5 +1,6 @@
 // Starts that are so far off that the log density's last digit is worth more than 1.
-import nuts { Chain, Parameter, Settings }
+import json
+import nuts { Chain, Parameter, Run, Settings }
 import random
 import ./targets { demand, fit, is_about }
 
@@ -75,4 +76,35 @@ test "a chain comes in down any slope, from any height, and frees the parameter 
   run = chain.sample((x, edit gradient) => slope.density(unit, x, edit gradient), 500)
   expect is_about(run.values(0), 0, unit) and is_about(run.values(1), 0, 1)
   expect run.draws.all(draw => draw.divergence is none and draw.gradient_calls <= 32)
+}
+
+test "a descent reports its divergences, keeps to the limit on calls, and can be saved at any draw" {
+  settings = Settings { warm_up_draws: 300, max_depth: 3, learns_correlations: each(false, true) }
+  var chain = Chain.new([Parameter { start: 200 }], log_rate, random.new(1), settings)
+  var unbroken = copy chain, run = Run {}
+  for _ in 0..310 {
+    chain = json.decode<Chain>(json.encode(chain))
+    run.add(chain.next(log_rate))
+  }
+
+  expect run == unbroken.sample(log_rate, 10) and chain == unbroken
+  expect run.warm_up[..80].all(draw => draw.divergence is not none and draw.gradient_calls <= 8)
+  expect run.draws.all(draw => 5.0 < draw.point[0] < 5.6)
+}
+
+test "the highest start that's accepted comes in, and is warned of if warm-up is too short for it" {
+  (warm_up_draws, comes_in) = each((1000, true), (300, false))
+  report = fit([Parameter { start: 709 }], log_rate, Settings { warm_up_draws }).report()
+  expect ((report.parameters[0].mean - 5.296).abs() < 0.01) == comes_in
+  expect report.warnings().is_empty() == comes_in
+}
+
+test "a chain that lands on a flat top, or has a huge constant, isn't thrown off by its descent" {
+  (start, constant) = each((1e6, 0.0), (1e20, -1e5), (0.1, -5e15))
+  found = fit([Parameter { start }], (x, edit gradient) => {
+    gradient[0] = -10.0 * x[0].powi(9)
+    constant - x[0].powi(10)
+  }, Settings {})
+
+  expect found.runs.all(run => is_about(run.values(0), 0, 0.56))
 }

@@ -75,7 +75,7 @@ const golden_json: [u8] = embed "golden/chain.json"
 const golden_bytes: [u8] = embed "golden/chain.bin"
 
 // Bytes spell out a field that's none, so these also say that there's no stream and no table,
-// and that none is being learned.
+// that none is being learned, and that there was no descent.
 const rewritten_bytes: [u8] = embed "golden/chain_rewritten.bin"
 
 fn Format.golden_chain(self) -> Chain {
@@ -88,7 +88,8 @@ fn Format.golden_chain(self) -> Chain {
 test "a chain that the first release saved is read and resumed as it was then" {
   var chain = each(Format.all).golden_chain()
   expect bytes.encode(chain) == rewritten_bytes
-  expect json.encode(chain).replace(`,"learns_correlations":false`, "").bytes == golden_json
+  text = json.encode(chain).replace(`,"learns_correlations":false`, "").replace(`,"arrival":0`, "")
+  expect text.bytes == golden_json
   expect bytes.try_decode<Chain>(rewritten_bytes) == chain
 
   // The last digits of a normal random number may change between releases of Stet.
