@@ -1,5 +1,6 @@
 // Densities whose gradient is all but 0 wherever a chain stays, and steep just beyond.
-import nuts { Parameter, Settings }
+import nuts { Chain, Parameter, Settings }
+import random
 import ./targets { fit }
 
 fn softplus(t: F64) -> F64 { max(t, 0.0) + (-t.abs()).exp().log1p() }
@@ -27,4 +28,55 @@ test "a flat top and the normal beside it both move" {
     expect summary.mean.abs() < 0.2 and (summary.standard_deviation / deviation - 1.0).abs() < 0.15
     expect summary.effective_sample_size >= 100.0
   }
+}
+
+type Edge = straight | exponential | cliff
+type Top = level | sloping | domed
+type Steepness = Int where 3 <= it <= 6
+type Decade = Int where -3 <= it <= 6
+
+// The first parameter lies between -1 and 1, in these units. The second is a normal with this
+// deviation.
+data Mesa { edge: Edge, top: Top, steepness: Steepness, unit: Decade, deviation: Decade }
+
+fn Mesa.sizes(self) -> [F64; 2] { [10.0.powi(@unit), 10.0.powi(@deviation)] }
+
+fn Mesa.density(self, point: [F64], edit gradient: [F64]) -> F64 {
+  sizes = @sizes()
+  (x, y, k) = (point[0] / sizes[0], point[1] / sizes[1], 10.0.powi(@steepness))
+  wall = (k * (x.abs() - 1.0)).exp()
+  (edge, edge_slope) = match @edge {
+    :straight => plateau(k, x)
+    :exponential => (-wall, -(k * wall).copysign(x))
+    :cliff => (if x.abs() < 1.0 { 0.0 } else { F64.nan() }, 0.0)
+  }
+
+  (top, top_slope) = match @top {
+    :level => (0.0, 0.0)
+    :sloping => (x / 1000.0, 0.001)
+    :domed => (-x * x / 200.0, -x / 100.0)
+  }
+
+  gradient.copy_from([(edge_slope + top_slope) / sizes[0], -y / sizes[1]])
+  edge + top - y * y / 2.0
+}
+
+test "no scale ends up far wider than its parameter, whatever the edges, the top and the units" (
+  mesa: Mesa,
+  learns_correlations: Bool,
+  seed: u8,
+) {
+  var chain = Chain.new(
+    List.filled(2, Parameter { start: 0 }),
+    (x, edit gradient) => mesa.density(x, edit gradient),
+    random.new(seed),
+    Settings { learns_correlations, max_depth: 6 },
+  )
+
+  _ = chain.sample((x, edit gradient) => mesa.density(x, edit gradient), 0)
+  [width, deviation] = mesa.sizes()
+
+  // A draw that lands on an edge rightly makes the first scale smaller, which does no harm.
+  expect width / 100.0 < chain.tuning.scales[0] < 2.0 * width
+  expect deviation / 2.0 < chain.tuning.scales[1] < 2.0 * deviation
 }
