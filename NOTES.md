@@ -28,6 +28,7 @@ None.
 - A table is refused, at the start or in a saved chain, unless it has a row and a column for each parameter, is finite and exactly symmetric, has exactly 1 all down its diagonal, and is positive definite. Sizes are checked first, then that every entry is finite, and the first fault is named. Of two entries that differ across the diagonal, that's the upper one. An entry of 1 or more in size, off the diagonal, is named too.
 - A saved chain holds its table's Cholesky factor beside the table, and is refused if they don't match. So a table can't be changed by editing a saved chain.
 - A warm-up of 1000 draws tunes only the step size for 75, then estimates the scales in windows of 25, 50, 100, 200 and 450, and fits the step size in the last 100. Other lengths follow the same pattern, and one of under 46 draws leaves the scales and the correlations alone.
+- A scale that's over twice its window's standard deviation is on trial, until a draw is 4 of those from the window's mean. If five trajectories fail at that parameter's edges first, it becomes that deviation, and the parameter is taken to be uncorrelated. So scales and tables can change between windows, and after the last.
 - A *descent* begins if the energy is over 4.5e15 at a chain's first draw, or at a later one of warm-up that halves it. It goes on while each draw halves an energy that's over 1000. The windows are then fitted into the draws that are left, after an opening of at most 15.
 - If a window ends with the step size far too small, its search starts over from a step of at least one scale. So a few draws may diverge late in warm-up too.
 - A `target_acceptance` above 0.99 is approached slowly, so 0.999 usually gives 0.993 to 0.998. With one above 0.9, a start that's more than about 1e9 times its `scale` from the bulk may need a longer warm-up.

@@ -60,6 +60,18 @@ pub fn Correlations.of_root(root: [List<F64>]) -> Correlations? {
   Correlations.new(rows, size) catch _ { none }
 }
 
+// This table, with some parameters made independent of all the others. That never lowers its least
+// eigenvalue, so only rounding could get it refused.
+pub fn Correlations.without(self, parameters: [Size]) -> Correlations? {
+  size = @rows.size
+  is_kept = List.filled_by(size, i => not parameters.has(i))
+  rows = matrix.filled_by(size, (i, j) => {
+    if i == j or (is_kept[i] and is_kept[j]) { @rows[i][j] } else { 0.0 }
+  })
+
+  Correlations.new(rows, size) catch _ { none }
+}
+
 // Adds `step` times the force to a momentum. The force is the gradient, in the coordinates in which
 // a normal with these scales and correlations is a standard one.
 pub fn Correlations.kick(self, edit momentum: [F64], step: F64, scales: [F64], gradient: [F64]) {

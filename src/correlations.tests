@@ -63,3 +63,8 @@ test "a saved table is read back only if it's sound, and has its own factor" {
   expect saved.contains(sound)
   expect json.try_decode<Correlations>(saved.replace(sound, broken)) is none
 }
+
+test "a parameter can be made independent, and the others keep their correlation" {
+  known = Correlations.new([[1, 0.5, 0.25], [0.5, 1, 0.5], [0.25, 0.5, 1]], 3)
+  expect known.without([1]) == Correlations.new([[1, 0, 0.25], [0, 1, 0], [0.25, 0, 1]], 3)
+}

@@ -52,6 +52,20 @@ pub fn Moments.add(edit self, position: [F64], gradient: [F64], scales: [F64], c
   }
 }
 
+// Puts one parameter's sums in units of a scale that's this many times smaller.
+pub fn Moments.divide_scale(edit self, i: Size, ratio: F64) {
+  @position_means[i] *= ratio
+  @gradient_means[i] /= ratio
+  for j in 0..@position_means.size {
+    @positions[i][j] *= ratio
+    @positions[j][i] *= ratio
+    @gradients[i][j] /= ratio
+    @gradients[j][i] /= ratio
+    @crossed[i][j] *= ratio
+    @crossed[j][i] /= ratio
+  }
+}
+
 pub data Estimate {
   growths: List<F64>,  // What to multiply each scale by.
   correlations: Correlations,

@@ -37,3 +37,17 @@ test "a normal's estimate is exact, from draws that are too narrow and wrongly t
   expect (found.correlations.rows[0][1] - 0.6).abs() < 1e-6
   expect (found.growths[0] - 0.5).abs() < 1e-6 and (found.growths[1] - 6.0).abs() < 1e-6
 }
+
+// Dividing by a power of two is exact.
+test "sums whose scale is divided partway are those that the new scale would have given" {
+  var rng = random.new(1), changed = Moments.new(3), plain = Moments.new(3)
+  for done in 0..20 {
+    if done == 10 { changed.divide_scale(1, 8) }
+    (position, gradient) =
+      (List.filled_by(3, _ => rng.normal()), List.filled_by(3, _ => rng.normal()))
+    changed.add(position, gradient, [1, if done < 10 { 16 } else { 2 }, 3], F64(done + 1))
+    plain.add(position, gradient, [1, 2, 3], F64(done + 1))
+  }
+
+  expect changed == plain
+}

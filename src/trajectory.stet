@@ -59,6 +59,8 @@ pub data Transition {
   acceptance: F64,
   energy_range: EnergyRange,
   start_energy: F64,
+  // Where the last step landed. If it met a fault, this is only partly worked out.
+  last_tried: Site,
 }
 
 // Whether any of the tests for a U-turn so far has found one.
@@ -296,6 +298,7 @@ fn Trajectory.finish(take self, hit_depth_limit: Bool) -> Transition {
     hit_depth_limit,
     energy_range: @energy_range,
     start_energy: @start_energy,
+    last_tried: @tip.site,
     gradient_calls: @gradient_calls,
     acceptance: if @steps == 0 { 0 } else { @acceptance_sum / F64(@steps) },
   }

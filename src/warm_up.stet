@@ -7,6 +7,7 @@
 import ./covariance { Moments }
 import ./descent
 import ./dynamics { Site }
+import ./guess { Guess }
 import ./step_size { StepSearch }
 import ./trajectory { Transition, Tuning }
 
@@ -44,6 +45,7 @@ pub fn Tuner.learn(
   propose(edit tuning.step_size, if index + 1 == length { @search.best() } else { trial })
 
   if descent.is_under_way(moved, index, @arrival) { @start_over(index, moved.site, edit tuning) }
+  if learns_correlations or tuning.correlations is none { @review_guesses(moved, edit tuning) }
 
   window = window_around(index, length, @arrival) else return
   count = F64(index + 1 - window.start)
@@ -62,6 +64,45 @@ fn Tuner.start_over(edit self, index: Size, site: Site, edit tuning: Tuning) {
   @spreads.fill(Spread {})
   @moments = none
   @arrival = index + 1
+}
+
+fn Tuner.review_guesses(edit self, moved: Transition, edit tuning: Tuning) {
+  claim if (old tuning).is_usable() { tuning.is_usable() }
+  claim tuning.scales.size == old tuning.scales.size and @spreads.size == old @spreads.size
+  claim if old tuning.correlations is none { tuning.correlations is none }
+
+  var refuted = List<(Size, Guess)>()
+  for i, edit sums in @spreads {
+    var guess = sums.guess.take() else continue
+    verdict = guess.judge(moved, i, tuning.scales[i])
+    if verdict is not :borne_out { sums.guess = guess }
+    if verdict is :refuted { refuted.push((i, guess)) }
+  }
+
+  // A density that isn't finite doesn't say which parameter met an edge. The likeliest is the one
+  // that had spread over the fewest strides, and the rest get another draw.
+  if moved.divergence?.cause is some(:non_finite_density) {
+    refuted.sort_by(((_, guess)) => guess.spread / guess.stride)
+    refuted.truncate(1)
+  }
+
+  for (i, guess) in refuted { @fall_back(i, guess, edit tuning) }
+
+  // A scale's correlations came from the same evidence, and are no use without it.
+  if not refuted.is_empty() and tuning.correlations is some(learned) {
+    tuning.correlations = learned.without(refuted.map(((i, _)) => i))
+  }
+}
+
+// Gives a parameter the scale of its draws, and undoes what its guess did to the step size.
+fn Tuner.fall_back(edit self, parameter: Size, guess: Guess, edit tuning: Tuning) {
+  ratio = tuning.scales[parameter] / guess.spread
+  @spreads[parameter].guess = none
+  @spreads[parameter].divide_scale(ratio)
+  if edit @moments is some(moments) { moments.divide_scale(parameter, ratio) }
+  propose(edit tuning.scales[parameter], guess.spread)
+  propose(edit tuning.step_size, max(tuning.step_size, guess.stride / guess.spread))
+  @search = StepSearch.near(tuning.step_size)
 }
 
 fn Tuner.observe(edit self, site: Site, scales: [F64], count: F64) {
@@ -83,6 +124,7 @@ fn Tuner.rescale(
   claim tuning.scales.size == old tuning.scales.size and @spreads.size == old @spreads.size
   claim learns_correlations or tuning.keeps_table_of(old tuning)
 
+  (last_step, last_scales) = (@search.best(), copy tuning.scales)
   var least_growth = 1.0
   if @moments.take() is some(moments) and learns_correlations {
     if moments.estimate(count, tuning.correlations) is some(estimate) {
@@ -99,7 +141,7 @@ fn Tuner.rescale(
   }
 
   // The parameter that was narrowest for its scale limited the step, so it keeps the same stride.
-  propose(edit tuning.step_size, @search.best() / least_growth)
+  propose(edit tuning.step_size, last_step / least_growth)
 
   // Acceptance can beat a high target only by a little, so the search climbs very slowly, though it
   // falls fast. One that's far below starts over from above, with a step of at least a whole scale.
@@ -110,7 +152,11 @@ fn Tuner.rescale(
     @search = StepSearch.near(tuning.step_size)
   }
 
-  @spreads.fill(Spread {})
+  for i, edit sums in @spreads {
+    seen = sums.as_guess(last_scales[i], last_step, count)
+    sums = Spread {}
+    if tuning.scales[i] > 2.0 * seen.spread { sums.guess = seen }
+  }
 }
 
 // Returns the least that any scale was multiplied by.
@@ -158,7 +204,12 @@ fn window_around(index: Size, length: Size, arrival: Size) -> Window? {
 }
 
 // Running sums for one parameter over one window, in units of its current scale.
-pub data Spread { mean: F64 = 0, squared_deviations: F64 = 0, squared_gradients: F64 = 0 }
+pub data Spread {
+  mean: F64 = 0,
+  squared_deviations: F64 = 0,
+  squared_gradients: F64 = 0,
+  guess: Guess? = none,  // If that scale is still on trial.
+}
 
 // `count` includes this draw. Welford's update keeps a small variance accurate beside a large mean.
 fn Spread.add(edit self, position: F64, gradient: F64, count: F64) {
@@ -178,4 +229,19 @@ fn Spread.scale(self, count: F64) -> F64 {
   } else {
     (@squared_deviations.sqrt() / @squared_gradients.sqrt()).sqrt()
   }
+}
+
+// What these draws showed, which were made with this scale and step size. A parameter that didn't
+// move can only fall back on the scale that it had.
+fn Spread.as_guess(self, scale: F64, step_size: F64, count: F64) -> Guess {
+  spread = if @squared_deviations == 0.0 { 1.0 } else { (@squared_deviations / count).sqrt() }
+  Guess { center: @mean * scale, spread: spread * scale, stride: step_size * scale }
+}
+
+// Puts the sums in units of a scale that's this many times smaller. The ratio's square may
+// overflow.
+fn Spread.divide_scale(edit self, ratio: F64) {
+  @mean *= ratio
+  @squared_deviations = @squared_deviations * ratio * ratio
+  @squared_gradients = @squared_gradients / ratio / ratio
 }

@@ -38,3 +38,14 @@ test "a scale is the geometric mean of two estimates, or the draws' deviation if
   for i in 0..4 { spread.add(F64(2 * i + 1), gradient, F64(i + 1)) }
   expect (spread.scale(4) - expected).abs() < 1e-14
 }
+
+test "a parameter's sums are put in the units of a smaller scale" {
+  var changed = Spread {}, plain = Spread {}
+  for i in 1..=4 {
+    changed.add(F64(i) / 8.0, F64(i) * 8.0, F64(i))
+    plain.add(F64(i), F64(i), F64(i))
+  }
+
+  changed.divide_scale(8)
+  expect changed == plain
+}

@@ -1,7 +1,9 @@
 // Densities whose gradient is all but 0 wherever a chain stays, and steep just beyond.
-import nuts { Chain, Parameter, Settings }
+import bytes
+import json
+import nuts { Chain, Parameter, Run, Settings }
 import random
-import ./targets { fit }
+import ./targets { fit, is_about, learning, zeros }
 
 fn softplus(t: F64) -> F64 { max(t, 0.0) + (-t.abs()).exp().log1p() }
 fn sigmoid(t: F64) -> F64 { (-softplus(-t)).exp() }
@@ -79,4 +81,53 @@ test "no scale ends up far wider than its parameter, whatever the edges, the top
   // A draw that lands on an edge rightly makes the first scale smaller, which does no harm.
   expect width / 100.0 < chain.tuning.scales[0] < 2.0 * width
   expect deviation / 2.0 < chain.tuning.scales[1] < 2.0 * deviation
+}
+
+// The parameters' difference is flat, and their sum is a standard normal.
+fn tilted(point: [F64], edit gradient: [F64]) -> F64 {
+  (log_density, slope) = plateau(10_000, point[0] - point[1])
+  sum = point[0] + point[1]
+  gradient.copy_from([slope - sum, -slope - sum])
+  log_density - sum * sum / 2.0
+}
+
+test "a flat top that's tilted doesn't leave a table that ties the chain to it" {
+  set_time_limit(120s)
+  for run in fit(zeros(2), tilted).runs {
+    expect is_about(run.draws.map(draw => draw.point[0] - draw.point[1]), 0, 0.577)
+    expect is_about(run.draws.map(draw => draw.point[0] + draw.point[1]), 0, 1)
+  }
+}
+
+test "a chain can be saved while a scale is on trial, and its tuning is frozen after warm-up" {
+  settings = Settings { ..learning, warm_up_draws: 200 }
+  var chain = Chain.new(zeros(2), tilted, random.new(each(1, 2, 3)), settings)
+  var unbroken = copy chain, run = Run {}, trials = 0
+  for _ in 0..250 {
+    saved = json.encode(chain)
+    if saved.contains(`"strikes":4`) { trials += 1 }
+    chain = bytes.try_decode<Chain>(bytes.encode(json.decode<Chain>(saved)))
+      else panic("it didn't read back")
+    run.add(chain.next(tilted))
+  }
+
+  var expected = unbroken.sample(tilted, 0)
+  expect trials > 0 and chain.tuning == unbroken.tuning
+  expected.append(unbroken.sample(tilted, 50))
+  expect run == expected
+}
+
+test "a wide normal is found beside an edge where the density isn't finite" {
+  mesa = Mesa {
+    edge: each(Edge.exponential, Edge.cliff),
+    top: :sloping,
+    steepness: 4,
+    unit: 1,
+    deviation: 6,
+  }
+
+  var chain =
+    Chain.new(zeros(2), (x, edit gradient) => mesa.density(x, edit gradient), random.new(42))
+  _ = chain.sample((x, edit gradient) => mesa.density(x, edit gradient), 0)
+  expect chain.tuning.scales[0] < 20.0 and 5e5 < chain.tuning.scales[1] < 2e6
 }

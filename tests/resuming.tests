@@ -75,7 +75,7 @@ const golden_json: [u8] = embed "golden/chain.json"
 const golden_bytes: [u8] = embed "golden/chain.bin"
 
 // Bytes spell out a field that's none, so these also say that there's no stream and no table,
-// that none is being learned, and that there was no descent.
+// that none is being learned, and that there was no descent and no scale is on trial.
 const rewritten_bytes: [u8] = embed "golden/chain_rewritten.bin"
 
 fn Format.golden_chain(self) -> Chain {
