@@ -1,6 +1,7 @@
 // Parameters so large that a step of an ordinary size is lost in their rounding.
-import nuts { Parameter, Settings }
-import ./targets { Series, fit }
+import nuts { Chain, Parameter, Settings }
+import random
+import ./targets { Series, fit, is_about }
 
 test "a very large parameter's deviation is found beside an ordinary one" {
   set_time_limit(120s)
@@ -13,4 +14,58 @@ test "a very large parameter's deviation is found beside an ordinary one" {
   expect (report.parameters[0].standard_deviation / deviation - 1.0).abs() < 0.1
   expect (report.parameters[1].standard_deviation - 1.0).abs() < 0.1
   expect report.warnings().is_empty()
+}
+
+type Decade = Int where -10 <= it <= 100
+type Digits = Int where 1 <= it <= 13
+type Offset = Int where -3 <= it <= 3
+
+// A normal whose deviation is this many digits below its mean. It starts `offset` deviations off.
+data Quantity { decade: Decade, is_negative: Bool, digits: Digits, offset: Offset }
+type Quantities = List<Quantity> where 1 <= it.size <= 3
+
+fn Quantity.mean(self) -> F64 {
+  (if @is_negative { -10.0 } else { 10.0 }) * 10.0.powi(@decade)
+}
+
+fn Quantity.deviation(self) -> F64 { 10.0.powi(@decade + 1 - @digits) }
+
+// The last parameter is a standard normal.
+fn density(quantities: [Quantity], point: [F64], edit gradient: [F64]) -> F64 {
+  var total = 0.0
+  for i, x in point {
+    (mean, deviation) = if quantities.get(i) is some(one) {
+      (one.mean(), one.deviation())
+    } else {
+      (0.0, 1.0)
+    }
+
+    score = (x - mean) / deviation
+    gradient[i] = -score / deviation
+    total -= score * score / 2.0
+  }
+
+  total
+}
+
+test "every parameter gets its spread, however large it and the others are" (
+  quantities: Quantities,
+  learns_correlations: Bool,
+  seed: u8,
+) {
+  parameters =
+    quantities.map(one => Parameter { start: one.mean() + F64(one.offset) * one.deviation() })
+  var chain = Chain.new(
+    parameters + [Parameter { start: 0 }],
+    (x, edit gradient) => density(quantities, x, edit gradient),
+    random.new(seed),
+    Settings { learns_correlations },
+  )
+
+  run = chain.sample((x, edit gradient) => density(quantities, x, edit gradient), 300)
+  for i, quantity in quantities {
+    expect is_about(run.values(i), quantity.mean(), quantity.deviation())
+  }
+
+  expect is_about(run.values(quantities.size), 0, 1)
 }
