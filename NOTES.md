@@ -22,7 +22,7 @@ None.
 ## Other rules that a user would notice
 - A parameter with one bound is sampled as the log of its distance from it, and one with two as its log odds. A trajectory that comes so near a bound that the value rounds to it is divergent.
 - Correlations are learned only if the setting for that is on, in the same windows and the same terms as the scales. Poor evidence never makes a chain fail: warm-up learns what it can, or keeps what it had.
-- A parameter that doesn't move in a window, or whose sums overflow, keeps its scale and is taken to be uncorrelated, while the others are learned. If that's true of them all, the table and the scales are kept.
+- A parameter that doesn't move in a window, or whose sums overflow, is taken to be uncorrelated, while the others are learned. If that's true of them all, the table is kept. It keeps its scale too, unless it didn't move and its steps are under about 16 of its last digit. Then it gets a scale that makes them at least that long, on trial, with its old scale to fall back on.
 - The further a target is from normal, and the fewer draws there are for each parameter, the less a window changes the table. A parameter that's alone gets the table `[[1]]`.
 - A table that's given reads back exactly until warm-up changes it. With the setting off, warm-up keeps it and the scales, and tunes only the step size.
 - A table is refused, at the start or in a saved chain, unless it has a row and a column for each parameter, is finite and exactly symmetric, has exactly 1 all down its diagonal, and is positive definite. Sizes are checked first, then that every entry is finite, and the first fault is named. Of two entries that differ across the diagonal, that's the upper one. An entry of 1 or more in size, off the diagonal, is named too.

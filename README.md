@@ -70,6 +70,8 @@ A start can still be too far off if several parameters need very different scale
 
 **A flat top.** Where the gradient is gentle, warm-up tries a scale that's far wider than the draws so far. If trajectories then keep running into an edge, it goes back to the draws' own spread. Draws may still diverge at steep edges, and are reported. Each edge ends a trajectory, so several such parameters, or a narrow and tilted top, mix slowly and get a warning. Use bounds for a hard edge if you can.
 
+**A very large parameter.** If its steps are lost in rounding, as they are at 1e17 with a scale of 1, warm-up lengthens them, and then finds its scale. That takes a warm-up of at least 200 draws, and isn't done if you give a table and don't learn correlations, since the scales are then kept. A parameter whose deviation is less than its last digit still can't move, and is reported as stuck.
+
 ## Correlated parameters
 **Turn on `learns_correlations` if your parameters move together,** as a regression's do when its predictors aren't centered. The signs are draws that take hundreds of density calls or hit the depth limit, and few effective draws. With it on, a tilted normal costs about what an untilted one does: a demand model with the calendar year as a predictor falls from 65,000 calls for each effective draw to about 5. It costs few extra calls where nothing is correlated, but doesn't straighten a curved ridge or a funnel. Give it a warm-up of at least 200 draws, since a much shorter one has a single estimate, which may not be enough if the starting scales are far off.
 
@@ -158,7 +160,7 @@ All but the first two are for a density that always gives the same answer at the
 
 ## What's only tested
 - **Transitions preserve the target.** A plain model works out exact transition probabilities on fixed orbits, which balance to 13 digits, and the sampler's frequencies are compared with them. Its cases include unequal scales, correlations, and bounded parameters that depend on each other. Chains that start at exact draws are checked to stay on target, with each kind of bound alone, and with four dependent parameters and the scales or table from a real warm-up, or poor ones. The demo is compared with numerical integration.
-- **Warm-up** finds scales from 1e-30 to 1e15, and comes in from a million standard deviations away. On normal targets it ends with much the same step in all those cases, for a `target_acceptance` from 0.65 to 0.999. Above 0.9, starts that are over 1e9 away are given 4000 draws to do it. It comes down exponential, quartic and normal slopes from log densities as low as -1e290. It finds the scales of a flat top and a normal beside it, with smooth or non-finite edges and a faint slope or dome.
+- **Warm-up** finds scales from 1e-30 to 1e15, and comes in from a million standard deviations away. On normal targets it ends with much the same step in all those cases, for a `target_acceptance` from 0.65 to 0.999. Above 0.9, starts that are over 1e9 away are given 4000 draws to do it. It comes down exponential, quartic and normal slopes from log densities as low as -1e290. It finds the scales of a flat top and a normal beside it, with smooth or non-finite edges and a faint slope or dome, and those of normals whose means are up to 1e101 and 1e13 times their deviations.
 - **Learning correlations** finds a normal's table and scales, in units from 1e-30 to 1e6 and with correlations within 1e-12 of -1. It keeps independent parameters cheap, even with fewer draws than parameters, and survives flat densities, stuck parameters and sums that overflow.
 - **The diagnostics** match a plain version of the textbook's formulas, a case worked by hand and the theory for autoregressive series. They warn of chains that are stuck or slow, and of ones that are drifting, apart or too narrow, even if the values are skewed, heavy-tailed or tied.
 - **The chain that's named as apart** is the one that a plain count of every pair gives, even with ties, constant chains and values from 5e-324 to 1e300. One that's a standard deviation off is named among 3 to 200 chains.

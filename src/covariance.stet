@@ -188,6 +188,9 @@ fn Frame.root_of_covariance(self, noise: F64) -> Matrix? {
     position_factor = matrix.cholesky(positions) else continue
     gradient_factor = matrix.cholesky(gradients) else continue
     root = matrix.root_of_mean(position_factor, gradient_factor)
+
+    // If one scale is far too small, rounding can wipe out its direction altogether.
+    if root.any(row => row.any(entry => not entry.is_finite())) { continue }
     back = matrix.filled_by(size, (j, i) => if j <= i { @axes[i][j] * widths[j] } else { 0.0 })
     return matrix.transpose_times(back, root)
   }

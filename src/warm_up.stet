@@ -152,12 +152,24 @@ fn Tuner.rescale(
     @search = StepSearch.near(tuning.step_size)
   }
 
-  for i, edit sums in @spreads {
+  finished = replace(edit @spreads, List.filled(@spreads.size, Spread {}))
+  if not learns_correlations and tuning.correlations is not none { return }
+  for i, sums in finished {
     seen = sums.as_guess(last_scales[i], last_step, count)
-    sums = Spread {}
-    if tuning.scales[i] > 2.0 * seen.spread { sums.guess = seen }
+
+    // A parameter that didn't move may have lost every step in rounding, so it needs longer ones.
+    // A power of two is undone exactly, where any other rounding would pass for a move.
+    growth = least_stride * seen.center.abs() / (tuning.step_size * last_scales[i])
+    if not sums.has_moved() and growth > 1.0 {
+      propose(edit tuning.scales[i], last_scales[i] * growth.log2().ceil().exp2())
+    }
+
+    if tuning.scales[i] > 2.0 * seen.spread { @spreads[i].guess = seen }
   }
 }
+
+// This much of a position is 16 to 32 of its last digit, so most steps of that size will show.
+const least_stride = 16.0 * F64.epsilon()
 
 // Returns the least that any scale was multiplied by.
 fn learn_scales(edit scales: [F64], spreads: [Spread], count: F64) -> F64 {
@@ -231,10 +243,12 @@ fn Spread.scale(self, count: F64) -> F64 {
   }
 }
 
+fn Spread.has_moved(self) -> Bool { @squared_deviations != 0.0 }
+
 // What these draws showed, which were made with this scale and step size. A parameter that didn't
 // move can only fall back on the scale that it had.
 fn Spread.as_guess(self, scale: F64, step_size: F64, count: F64) -> Guess {
-  spread = if @squared_deviations == 0.0 { 1.0 } else { (@squared_deviations / count).sqrt() }
+  spread = if @has_moved() { (@squared_deviations / count).sqrt() } else { 1.0 }
   Guess { center: @mean * scale, spread: spread * scale, stride: step_size * scale }
 }
 

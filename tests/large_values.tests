@@ -48,11 +48,7 @@ fn density(quantities: [Quantity], point: [F64], edit gradient: [F64]) -> F64 {
   total
 }
 
-test "every parameter gets its spread, however large it and the others are" (
-  quantities: Quantities,
-  learns_correlations: Bool,
-  seed: u8,
-) {
+fn expect_spreads(quantities: [Quantity], learns_correlations: Bool, seed: u8) {
   parameters =
     quantities.map(one => Parameter { start: one.mean() + F64(one.offset) * one.deviation() })
   var chain = Chain.new(
@@ -68,4 +64,17 @@ test "every parameter gets its spread, however large it and the others are" (
   }
 
   expect is_about(run.values(quantities.size), 0, 1)
+}
+
+test "every parameter gets its spread, however large it and the others are" (
+  quantities: Quantities,
+  learns_correlations: Bool,
+  seed: u8,
+) {
+  expect_spreads(quantities, learns_correlations, seed)
+}
+
+// With this seed, rounding wiped out the first try at each window's estimate.
+test "correlations are learned from a window in which one scale was 1e13 times too small" {
+  expect_spreads([Quantity { decade: 67, is_negative: false, digits: 1, offset: 0 }], true, 52)
 }

@@ -44,17 +44,29 @@ test "a chain that never moves keeps the table and the scales that it had" {
   expect chain.tuning.correlations?.rows == given and chain.tuning.scales == [1.0, 1.0]
 }
 
-// The last parameter's steps are lost in rounding.
-test "a parameter that doesn't move keeps its scale, and the others are still learned" {
+// The last parameter is far narrower than its last digit, so longer steps don't free it.
+test "a parameter that can't move keeps its scale, and the others are still learned" {
   parameters = zeros(2) + [Parameter { start: 1e30 }]
   var chain = Chain.new(parameters, flat, random.new(1), Settings { ..learning, max_depth: 6 })
   pair = Series { deviations: [1, 1], tie: 0.99 }
   _ = watched(edit chain, 1000, (point, edit gradient) => {
-    pair.density(point[..2], edit gradient[..2])
+    gradient[2] = 1e30 - point[2]
+    pair.density(point[..2], edit gradient[..2]) - (point[2] - 1e30).powi(2) / 2.0
   })
 
   expect (table_of(chain)[0][1] - 0.99).abs() < 0.001 and table_of(chain)[0][2] == 0.0
   expect (chain.tuning.scales[2] - 1.0).abs() < 1e-6
+}
+
+test "a flat parameter whose steps were lost in rounding is freed, and the others are still learned" {
+  parameters = zeros(2) + [Parameter { start: 1e30 }]
+  var chain = Chain.new(parameters, flat, random.new(1), Settings { ..learning, max_depth: 6 })
+  pair = Series { deviations: [1, 1], tie: 0.99 }
+  run = watched(edit chain, 1001, (point, edit gradient) => {
+    pair.density(point[..2], edit gradient[..2])
+  })
+
+  expect (table_of(chain)[0][1] - 0.99).abs() < 0.001 and run.values(2) != [1e30]
 }
 
 test "a parameter with a steady slope or none, between walls, gets a scale like its spread" {
