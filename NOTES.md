@@ -14,9 +14,9 @@ None.
 8. If two of my chains' generators began at most 10,000 numbers apart, I'm told, and I'm never told so of chains that aren't linked in that way. A stream that's unknown is never named.
 9. However many chains I run, I'm warned if one is apart from the rest, drifts or barely moves, by the rules in README.md.
 10. Whatever my density does, any correlations that a chain shows are ones that a new chain would accept.
-11. If I don't ask for correlations, every draw is as it was before they could be learned or given, unless warm-up had to free my chain.
+11. If I don't ask for correlations, every draw is as it was before they could be learned or given, unless warm-up steps in to free my chain.
 12. Each draw that a spacing keeps is exactly the one that the chain would have made at that place with no spacing.
-13. If I give no spacing, or 1, every draw and every report is as it was before there were spacings, unless warm-up had to free my chain, and apart from the warnings of linked generators and of low mobility.
+13. If I give no spacing, or 1, every draw and every report is as it was before there were spacings, unless warm-up steps in to free my chain, and apart from the warnings of linked generators and of low mobility.
 14. Whatever warm-up does to free a chain, its tuning is frozen afterwards, its draws follow my distribution, and no draw passes the limit on calls.
 
 ## Other rules that a user would notice

@@ -64,9 +64,9 @@ The diagnostics can expose poor mixing, but never prove convergence. Run several
 Among many chains of a normal parameter, that catches a steady drift of about 3 standard deviations, and a chain with about half the right spread. A smaller drift or narrowing can pass, and so can a chain that's trapped for less than half of its draws, or one that crosses the whole range slowly but several times in each stretch. So can a lone chain that's too narrow, and one of just two that's off to one side of the other, though those two are then apart. Chains of fewer than 100 draws aren't judged, though they nearly always get a warning of too few effective draws. A sound chain with just 100 effective draws is named about once in 5,000 times, and with 150 none of 20,000 was. One that's far from all the rest may be named as well as being apart, since its ranks barely move.
 
 ## What warm-up can recover from
-**A distant start.** If the log density is below -4.5e15 where a chain starts, warm-up first brings it down the slope, and tunes with the draws that are left. That works from any start that `Chain.new` accepts, but takes draws: on an exponential slope, as in a Poisson model, it's one for each 2 that the log of the mean is too high. So a log mean of 200 uses 100 of warm-up's draws, and the highest possible one about 350. Add those to a short warm-up.
+**A distant start.** If the log density is below -4.5e15 where a chain starts, warm-up first brings it down the slope, and tunes with the draws that are left. On a slope that's at least as steep as a normal's, that works from any height, but it takes draws: on an exponential slope, as in a Poisson model, it's one for each 2 that the log of the mean is too high. So a log mean of 200 uses 100 of warm-up's draws, and the highest possible one about 350. Add those to a short warm-up.
 
-A start can still be too far off if several parameters need very different scales, and the chain has a long way to go in the wider ones. With the default scales, a log mean of 200 comes in beside a parameter whose deviation is 1e-6, but not one whose deviation is 1e-12. Nor does a regression on counts of ten million whose log means start in the hundreds. The report then warns. Give a nearer start, a rough `scale` or a longer warm-up.
+A start can still be too far off in two ways. On a straight or gentler slope, as for a Poisson start that's too low, a chain comes in from about 1e8 deviations away, but often not from 1e10. And it may not come in if several parameters need very different scales, and the chain has a long way to go in the wider ones. With the default scales, a log mean of 200 comes in beside a parameter whose deviation is 1e-6, but not one whose deviation is 1e-12. Nor does a regression on counts of ten million whose log means start in the hundreds. The report then warns. Give a nearer start, a rough `scale` or a longer warm-up.
 
 **A flat top.** Where the gradient is gentle, warm-up tries a scale that's far wider than the draws so far. If trajectories then keep running into an edge, it goes back to the draws' own spread. Draws may still diverge at steep edges, and are reported. Each edge ends a trajectory, so several such parameters, or a narrow and tilted top, mix slowly and get a warning. Use bounds for a hard edge if you can.
 
@@ -137,7 +137,7 @@ These hold for calls that return, whatever numbers the density gives, and even i
 **Correlations**
 - A chain starts only if its table has a row and a column for each parameter, is finite and symmetric, and has 1 all down its diagonal. That just the positive definite ones are accepted, within the limit above, and which fault is named, is only tested.
 - Any table that a chain shows passes the check that a new chain makes. That's because every table is checked as it's made or read, and warm-up drops an estimate that fails.
-- With `learns_correlations` off, a chain that has no table never gains one, and one that has a table keeps it and its scales. That its draws with no table are those of earlier releases is only tested.
+- With `learns_correlations` off, a chain that has no table never gains one, and one that has a table keeps it and its scales. That its draws with no table are those of earlier releases, unless warm-up steps in to free it, is only tested.
 
 **Spacing and resuming**
 - Every `Chain` and `Run` reads back exactly as it was saved, from bytes and from JSON.
@@ -165,8 +165,8 @@ All but the first two are for a density that always gives the same answer at the
 - **The diagnostics** match a plain version of the textbook's formulas, a case worked by hand and the theory for autoregressive series. They warn of chains that are stuck or slow, and of ones that are drifting, apart or too narrow, even if the values are skewed, heavy-tailed or tied.
 - **The chain that's named as apart** is the one that a plain count of every pair gives, even with ties, constant chains and values from 5e-324 to 1e300. One that's a standard deviation off is named among 3 to 200 chains.
 - **The chains that are named as drifting or barely moving** are those that a plain version of the rule gives. Seven kinds of such trouble are named among 2 to 120 chains, whatever the values' shape, and a drift among 1,000. The example gets no warning with 200 chains.
-- **A spacing** leaves the skipped draws out of a report's estimates. With 500 parameters and a count of 200, the peak memory and the saved run are within 10% of the same at spacings of 1 and 100. With no spacing, the draws and the estimates are those of earlier releases.
-- **A chain that the first release saved** is still read, and goes on to make the same draws, up to rounding. Runs that were saved before there were streams or spacings are still read too.
+- **A spacing** leaves the skipped draws out of a report's estimates. With 500 parameters and a count of 200, the peak memory and the saved run are within 10% of the same at spacings of 1 and 100. With no spacing, the example's draws and estimates are those of earlier releases.
+- **A chain that the first release saved** is still read, and goes on to make the same draws, up to rounding. So does one that was saved after a warm-up that has since changed. Runs that were saved before there were streams or spacings are still read too.
 
 ## What's checked at run time
 A saved chain's sizes, tuning, table, bounds and random state are checked as it's read, but it has no checksum, so a damaged one may read back as another valid chain. A spacing below 1 doesn't compile if it's a constant, and otherwise panics at the call, so check one from outside with `nuts.Spacing.of(n)`. Some indexes and counts are checked as they're used, and after each draw the random state is checked not to be all zeros, which the generator never makes it. Nothing checks that your gradient is right: a wrong one makes sampling slow or divergent.
