@@ -33,6 +33,10 @@ fn low_among(mobilities: [F64]) -> List<Low> {
     (mobility < 0.5) == any low in result { low.chain == chain and low.mobility == mobility }
   }
 
+  claim every low in result {
+    low.mobility < 0.5 and mobilities.get(low.chain) == low.mobility
+  }
+
   var found = List<Low>()
   for chain, mobility in mobilities {
     if mobility < min_mobility { found.push(Low { chain, mobility }) }
