@@ -57,7 +57,7 @@ fn long_unmixed_chains() {
 }
 
 // Counting each pair of draws, or comparing each pair of chains, would take far too long here.
-fn report_on_many(count: Size, length: Size) {
+pub fn report_on_many(count: Size, length: Size) {
   var runs = List.filled_by(count, index => {
     rng = random.stream(1, index % (count - 1))
     var chain = Chain.new([Parameter { start: 0 }], bowl, rng, Settings { warm_up_draws: 0 })
@@ -108,7 +108,7 @@ fn main() {
   deep_trajectory()
   long_unmixed_chains()
   report_on_many(4, 250_000)
-  report_on_many(100_000, 10)
+  report_on_many(20_000, 10)  // slow/many_chains.stet has 100,000.
   many_linked_chains()
   many_skipped_divergences()
 }
