@@ -1,7 +1,7 @@
 // Starts that are so far off that the log density's last digit is worth more than 1.
-import json
 import nuts { Chain, Parameter, Run, Settings }
 import random
+import ./saving { Format }
 import ./targets { demand, fit, is_about }
 
 test "the demand model comes in from a start that's too high" {
@@ -83,7 +83,7 @@ test "a descent reports its divergences, keeps to the limit on calls, and can be
   var chain = Chain.new([Parameter { start: 200 }], log_rate, random.new(1), settings)
   var unbroken = copy chain, run = Run {}
   for _ in 0..310 {
-    chain = json.decode<Chain>(json.encode(chain))
+    chain = Format.text.reload(chain)
     run.add(chain.next(log_rate))
   }
 

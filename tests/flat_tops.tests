@@ -1,8 +1,8 @@
 // Densities whose gradient is all but 0 wherever a chain stays, and steep just beyond.
-import bytes
 import json
 import nuts { Chain, Parameter, Run, Settings }
 import random
+import ./saving { Format }
 import ./targets { fit, is_about, learning, zeros }
 
 fn softplus(t: F64) -> F64 { max(t, 0.0) + (-t.abs()).exp().log1p() }
@@ -104,10 +104,8 @@ test "a chain can be saved while a scale is on trial, and its tuning is frozen a
   var chain = Chain.new(zeros(2), tilted, random.new(each(1, 2, 3)), settings)
   var unbroken = copy chain, run = Run {}, trials = 0
   for _ in 0..250 {
-    saved = json.encode(chain)
-    if saved.contains(`"strikes":4`) { trials += 1 }
-    chain = bytes.try_decode<Chain>(bytes.encode(json.decode<Chain>(saved)))
-      else panic("it didn't read back")
+    if json.encode(chain).contains(`"strikes":4`) { trials += 1 }
+    chain = Format.binary.reload(Format.text.reload(chain))
     run.add(chain.next(tilted))
   }
 

@@ -1,9 +1,9 @@
 // Chains that are given a table of correlations, and don't learn one.
-import bytes
 import json
 import math
 import nuts { BadStart, Chain, Parameter, Settings }
 import random
+import ./saving { Format }
 
 fn bowl(point: [F64], edit gradient: [F64]) -> F64 {
   for i, x in point { gradient[i] = -x }
@@ -76,10 +76,9 @@ test "a table that isn't positive definite is refused, though each entry could b
 
 test "a saved chain keeps its table, and is refused if that's bad or the wrong size" {
   chain = tilted(Settings {})
-  saved = json.encode(chain)
-  expect json.decode<Chain>(saved) == chain
-    and bytes.try_decode<Chain>(bytes.encode(chain)) == chain
+  for format in Format.all { expect format.reload(chain) == chain }
 
+  saved = json.encode(chain)
   whole = json.encode(chain.tuning.correlations else panic("it was given one"))
   (sound, broken) =
     each(("[[1,0.9],", "[[1,0.8],"), ("0.9", "1.5"), (whole[..], `{"rows":[[1]],"factor":[[1]]}`))

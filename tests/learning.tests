@@ -1,8 +1,8 @@
 // Warm-ups that learn how the parameters are correlated.
-import bytes
 import json
 import nuts { Chain, Parameter, Run, Settings }
 import random
+import ./saving { Format }
 import ./targets { Fit, Series, demand, fit, learning, table_of, weeks, zeros }
 
 test "a demand model with the calendar year is cheap, and its tuning can be reused" {
@@ -125,16 +125,11 @@ test "bounded parameters' correlation is that of their log and log odds" {
 }
 
 test "a chain that's learning can be saved after every draw, and its table is frozen after warm-up" {
-  is_json = each(false, true)
+  format = each(Format.all)
   var chain = Chain.new(bounded, tied_within_bounds, random.stream(2027, each(0..4)), learning)
   var unbroken = copy chain, run = Run {}, frozen = copy chain.tuning
   for _ in 0..2000 {
-    chain = if is_json {
-      json.decode<Chain>(json.encode(chain))
-    } else {
-      bytes.try_decode<Chain>(bytes.encode(chain)) else panic("it didn't read back")
-    }
-
+    chain = format.reload(chain)
     if chain.draws_made == 1000 { frozen = chain.tuning }
     run.add(chain.next(tied_within_bounds))
   }

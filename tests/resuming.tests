@@ -2,6 +2,7 @@ import bytes
 import json
 import nuts { Chain, Parameter, Run, Settings }
 import random
+import ./saving { Format }
 
 // It has a wall, so that some trajectories diverge.
 fn target(x: [F64], edit gradient: [F64]) -> F64 {
@@ -19,15 +20,6 @@ fn started(seed: u8) -> Chain {
   ]
 
   Chain.new(parameters, target, random.new(seed), Settings { warm_up_draws: 200 })
-}
-
-type Format = binary | text
-
-fn Format.reload(self, chain: Chain) -> Chain {
-  match self {
-    :binary => bytes.try_decode<Chain>(bytes.encode(chain)) else panic("it didn't read back")
-    :text => json.decode<Chain>(json.encode(chain))
-  }
 }
 
 test "a chain that's saved and read back after every draw matches an unbroken one" {
@@ -66,8 +58,7 @@ test "a report on a resumed run lists the divergences from before and after the 
 test "a run reads back as it was written" {
   var chain = started(1)
   run = chain.sample(target, 50)
-  expect bytes.try_decode<Run>(bytes.encode(run)) == run
-  expect json.decode<Run>(json.encode(run)) == run
+  expect each(Format.all).reload(run) == run
 }
 
 // The first release saved these 70 draws into `started(1)`'s warm-up. Don't make them again.
@@ -78,15 +69,15 @@ const golden_bytes: [u8] = embed "golden/chain.bin"
 // that none is being learned, and that there was no descent and no scale is on trial.
 const rewritten_bytes: [u8] = embed "golden/chain_rewritten.bin"
 
-fn Format.golden_chain(self) -> Chain {
-  match self {
+fn golden_chain(format: Format) -> Chain {
+  match format {
     :binary => bytes.try_decode<Chain>(golden_bytes) else panic("it didn't read back")
     :text => json.decode<Chain>(golden_json)
   }
 }
 
 test "a chain that the first release saved is read and resumed as it was then" {
-  var chain = each(Format.all).golden_chain()
+  var chain = golden_chain(each(Format.all))
   expect bytes.encode(chain) == rewritten_bytes
   text = json.encode(chain).replace(`,"learns_correlations":false`, "").replace(`,"arrival":0`, "")
   expect text.bytes == golden_json
@@ -102,7 +93,7 @@ test "a chain that the first release saved is read and resumed as it was then" {
 
 test "two copies of that chain make the draws that they always did, and no stream is named" {
   runs = Format.all.map(format => {
-    var chain = format.golden_chain()
+    var chain = golden_chain(format)
     chain.sample(target, 100)
   })
 

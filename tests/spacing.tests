@@ -1,8 +1,7 @@
 // A spacing keeps the last of every so many draws, and reports the trouble of the others.
-import bytes
-import json
 import nuts { Chain, Draw, Parameter, Run, Settings, Spacing }
 import random
+import ./saving { Format }
 import ./targets { Fit, Series, example_chains, learning, sales, table_of, zeros }
 
 fn example() -> List<Chain> { example_chains([0, 1, 2, 3]) }
@@ -128,9 +127,9 @@ test "saved and resumed requests keep their draws, and report all the trouble th
   // A report needs 4 draws, so the last request makes them.
   for request in requests + [Request { count: 4, spacing: 3 }] {
     run.append(chain.sample(walled, request.count, request.spacing))
-    chain = json.decode<Chain>(json.encode(chain))
-    run = json.decode<Run>(json.encode(run))
-    expect bytes.try_decode<Run>(bytes.encode(run)) == run
+    chain = Format.text.reload(chain)
+    run = Format.text.reload(run)
+    expect Format.binary.reload(run) == run
 
     all = unspaced.sample(walled, request.count * request.spacing)
     kept.append(last_of_each(request.spacing, all.draws))
@@ -150,7 +149,7 @@ test "a spaced run that's stopped at a kept draw is the same as an unbroken one"
   var chain = troubled(1, 10), unbroken = troubled(1, 10)
   stop = each(0, 1, 20, 50)
   var run = chain.sample(walled, stop, 4)
-  chain = json.decode<Chain>(json.encode(chain))
+  chain = Format.text.reload(chain)
   run.append(chain.sample(walled, 50 - stop, 4))
   expect run == unbroken.sample(walled, 50, 4) and not run.skipped.divergences.is_empty()
 }

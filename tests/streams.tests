@@ -1,8 +1,7 @@
 // Chains that were started with the same random stream aren't independent, so a report names them.
-import bytes
-import json
 import nuts { Chain, Draw, Parameter, Run, Settings }
 import random { Rng }
+import ./saving { Format }
 import ./targets { example_chains, sales }
 
 fn example_runs(streams: [Int]) -> List<Run> {
@@ -32,7 +31,7 @@ test "a shared stream is noticed in draws that were made one at a time, after a 
   var runs = List<Run>(), chains = example_chains([0, 1, 0, 3])
   for edit chain in chains {
     _ = chain.sample(sales, 0)
-    var resumed = json.decode<Chain>(json.encode(chain)), run = Run {}
+    var resumed = Format.text.reload(chain), run = Run {}
     for _ in 0..1000 { run.add(resumed.next(sales)) }
     runs.push(run)
   }
@@ -42,7 +41,6 @@ test "a shared stream is noticed in draws that were made one at a time, after a 
 
 type Generator = Int where 0 <= it <= 4
 type Few = Int where 0 <= it <= 3
-type Saving = unsaved | binary | text
 
 // One way to come by a run of 4 draws. Without a generator, they're built by hand.
 data History {
@@ -51,7 +49,7 @@ data History {
   warm_up_draws: Few,
   dropped: Few,  // How many draws the chain made before the run began.
   singly: Few,   // How many more it made one at a time, before it was stopped.
-  saving: Saving,
+  saved_as: Format?,
 }
 
 type Histories = List<History> where 1 <= it.size <= 8
@@ -83,16 +81,9 @@ fn History.run(self) -> Run {
   var chain = Chain.new(parameters, sales, generator_at(generator), settings), run = Run {}
   for _ in 0..@dropped { _ = chain.next(sales) }
   for _ in 0..@singly { run.add(chain.next(sales)) }
-  match @saving {
-    :unsaved => {}
-    :binary => {
-      chain = bytes.try_decode<Chain>(bytes.encode(chain)) else panic("it didn't read back")
-      run = bytes.try_decode<Run>(bytes.encode(run)) else panic("it didn't read back")
-    }
-    :text => {
-      chain = json.decode<Chain>(json.encode(chain))
-      run = json.decode<Run>(json.encode(run))
-    }
+  if @saved_as is some(format) {
+    chain = format.reload(chain)
+    run = format.reload(run)
   }
 
   run.append(chain.sample(sales, 4 - run.draws.size))
@@ -136,7 +127,7 @@ fn groups_of_spliced(runs: [(Generator?, Generator?)]) -> List<List<Size>> {
       warm_up_draws: 0,
       dropped: 0,
       singly: 0,
-      saving: :unsaved,
+      saved_as: none,
     }
 
     var run = history.run()
@@ -182,8 +173,9 @@ test "chains whose starts were drawn from the generator that they were given sha
   report = nuts.report(runs)
   expect report.shared_streams == [[0, 1, 2, 3]]
   expect report.warnings() == ["Chains 0, 1, 2 and 3 share a random stream."]
-  expect nuts.report(runs.map(run => json.decode<Run>(json.encode(run)))) == report
-  expect nuts.report(runs.filter_map(run => bytes.try_decode<Run>(bytes.encode(run)))) == report
+  for format in Format.all {
+    expect nuts.report(runs.map(run => format.reload(run))) == report
+  }
 }
 
 // Each chain is given as its stream, and how many numbers were taken from that first.
