@@ -44,6 +44,15 @@ pub fn demand(point: [F64], edit gradient: [F64]) -> F64 {
   total
 }
 
+// The second parameter is above 0, and the third is between 0 and 1. The first has no bounds but a
+// wall, so that some trajectories diverge.
+pub fn walled_trio(x: [F64], edit gradient: [F64]) -> F64 {
+  gradient[0] = -x[0] / 9.0
+  gradient[1] = -2.0
+  gradient[2] = 1.0 / x[2]
+  if x[0] > 4.0 { F64.nan() } else { -x[0] * x[0] / 18.0 - 2.0 * x[1] + x[2].ln() }
+}
+
 pub const learning = Settings { learns_correlations: true }
 
 // Numbers i and j have a correlation of `tie` to the power |i - j|.
