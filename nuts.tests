@@ -1,9 +1,4 @@
-import math
-
-fn bowl(point: [F64], edit gradient: [F64]) -> F64 {
-  for i, x in point { gradient[i] = -x }
-  -math.dot(point, point) / 2.0
-}
+import ./tests/bowl { bowl }
 
 test "a start that's on, outside or without room between its bounds is refused" {
   bad = each(

@@ -1,9 +1,5 @@
 import random
-
-fn bowl(x: [F64], edit gradient: [F64]) -> F64 {
-  gradient[0] = -x[0]
-  -x[0] * x[0] / 2.0
-}
+import ./tests/bowl { bowl }
 
 // The claims about resuming only cover calls that succeed, so this shows that a real one does.
 test "a table of a density's answers can stand in for it, through a stop" {

@@ -1,3 +1,5 @@
+import ../tests/bowl { bowl }
+
 const free = Bounds { low: -F64.infinity(), high: F64.infinity() }
 
 const mixed: List<Bounds> = [
@@ -8,11 +10,6 @@ const mixed: List<Bounds> = [
 ]
 
 const scales: List<F64> = [1, 0.5, 2, 1.5]
-
-fn bowl(point: [F64], edit gradient: [F64]) -> F64 {
-  for i, x in point { gradient[i] -= x }  // This relies on the gradient starting at zero.
-  -math.dot(point, point) / 2.0
-}
 
 fn launched() -> Particle {
   var particle = Particle.new([0.3, -0.2, 0.1, 0.8], [1, -0.5, 0.25, 0.7])

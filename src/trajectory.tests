@@ -1,11 +1,7 @@
 import random
+import ../tests/bowl { bowl }
 
 const free: List<Bounds> = [Bounds { low: -F64.infinity(), high: F64.infinity() }]
-
-fn bowl(point: [F64], edit gradient: [F64]) -> F64 {
-  gradient[0] = -point[0]
-  -point[0] * point[0] / 2.0
-}
 
 // Starts at 0 with a momentum of 1, and checks the count of calls that comes back.
 fn launch(

@@ -2,13 +2,9 @@
 import math
 import nuts { Chain, Parameter, Run, Settings }
 import random
+import ../tests/bowl { bowl }
 
 data Wrong { what: Text }
-
-fn bowl(point: [F64], edit gradient: [F64]) -> F64 {
-  for i, x in point { gradient[i] = -x }
-  -math.dot(point, point) / 2.0
-}
 
 fn many_parameters() {
   start = List.filled(10_000, Parameter { start: 1 })

@@ -2,18 +2,13 @@
 // since a process has only one peak. Run it by `stet test --scripts`, as `stet run` adds the
 // compiler's peak, which hides this one.
 import bytes
-import math
 import nuts { Chain, Parameter, Spacing }
 import random
 import unix
+import ../tests/bowl { bowl }
 
 data Wrong { what: Text }
 data Cost { peak_memory: Int, saved_size: Int }
-
-fn bowl(point: [F64], edit gradient: [F64]) -> F64 {
-  for i, x in point { gradient[i] = -x }
-  -math.dot(point, point) / 2.0
-}
 
 fn cost_with(spacing: Spacing) -> Cost {
   var chain = Chain.new(List.filled(500, Parameter { start: 0 }), bowl, random.stream(2027, 0))

@@ -1,14 +1,9 @@
 // Chains that are given a table of correlations, and don't learn one.
 import json
-import math
 import nuts { BadStart, Chain, Parameter, Settings }
 import random
+import ./bowl { bowl }
 import ./saving { Format }
-
-fn bowl(point: [F64], edit gradient: [F64]) -> F64 {
-  for i, x in point { gradient[i] = -x }
-  -math.dot(point, point) / 2.0
-}
 
 const tilt: List<List<F64>> = [[1, 0.9], [0.9, 1]]
 

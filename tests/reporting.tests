@@ -1,5 +1,6 @@
 import nuts { Chain, Divergence, Parameter, Run, Settings, Skipped, SkippedDivergence }
 import random
+import ./bowl { bowl }
 
 // Runs a chain from each start, with one parameter.
 fn runs_from(
@@ -14,11 +15,6 @@ fn runs_from(
   }
 
   runs
-}
-
-fn bowl(x: [F64], edit gradient: [F64]) -> F64 {
-  gradient[0] = -x[0]
-  -x[0] * x[0] / 2.0
 }
 
 test "an easy target gets no warnings, and warm-up is left out of its estimates" {
