@@ -1,16 +1,5 @@
 import random
-
-// Chains with a variance of 1, in which each draw has this correlation with the one before.
-fn series(count: Size, length: Size, correlation: F64, seed: Int = 1) -> List<List<F64>> {
-  var rng = random.new(seed)
-  List.filled_by(count, _ => {
-    var value = rng.normal()
-    List.filled_by(length, _ => {
-      value = correlation * value + (1.0 - correlation * correlation).sqrt() * rng.normal()
-      value
-    })
-  })
-}
+import ../tests/by_hand { series }
 
 // The halves have means 1.5, 3.5, 4 and 8, and variances 0.5, 0.5, 2 and 2. So W = 5/4, the means'
 // variance is 89/12 and the overall one is 193/24. The autocovariance at lag 1 is -5/16, which

@@ -1,7 +1,7 @@
 // R-hat averages over the chains, so a report also judges each chain against all of the others.
 import nuts { ApartChain, Chain, Parameter }
 import random
-import ./targets { report_on, report_on_values }
+import ./by_hand { report_on_points, report_on_values }
 
 fn normal(mean: F64, x: [F64], edit gradient: [F64]) -> F64 {
   gradient[0] = mean - x[0]
@@ -59,8 +59,8 @@ test "only the farthest chain is named, though it pushes the others' shares past
     == ["Chain 2 is apart from the rest in parameter 0: its share is 1.000."]
 }
 
-// The ticket's rule, one pair at a time: a point for each that the chain ties, and two if it's
-// greater.
+// README.md's rule for a share, one pair at a time: a point for each that the chain ties, and two
+// if it's greater.
 fn points_won(chain: Int, chains: [List<F64>]) -> Int {
   var points = 0
   for other, rivals in chains {
@@ -104,7 +104,7 @@ test "the chain that's named for each parameter is the one that counting every p
     expected_warning(parameter, chains.map(points => points.map(point => point[parameter])))
   })
 
-  expect report_on(chains).warnings().filter(text => text.contains("apart")) == expected
+  expect report_on_points(chains).warnings().filter(text => text.contains("apart")) == expected
 }
 
 type Count = Int where 3 <= it <= 200

@@ -2,7 +2,8 @@
 // moves.
 import nuts { Chain, Parameter, Report, UnmixedChain }
 import random
-import ./targets { report_on, report_on_values, sales }
+import ./by_hand { report_on_points, report_on_values }
+import ./targets { sales }
 
 // Chain i has the normals of stream i.
 fn normals(count: Size, length: Size = 1000) -> List<List<F64>> {
@@ -91,7 +92,7 @@ test "just the chain and parameter that drift or barely move are named, among an
     List.filled_by(400, j => [0, 1].map(which => shape.stretch(series[2 * i + which][j])))
   })
 
-  expect findings(report_on(chains)).filter(text => text.contains("drifts"))
+  expect findings(report_on_points(chains)).filter(text => text.contains("drifts"))
     == ["Chain {odd} drifts or barely moves in parameter {parameter}"]
 }
 
@@ -116,7 +117,7 @@ test "every such chain is listed, by parameter, and warned of before one that's 
   var series = normals(8)
   for index in [6, 2, 1] { series[index].fill(0.1) }
   for edit value in series[7] { value += 1.0 }
-  report = report_on(List.filled_by(4, i => {
+  report = report_on_points(List.filled_by(4, i => {
     List.filled_by(1000, j => [0, 1].map(which => series[2 * i + which][j]))
   }))
 

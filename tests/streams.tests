@@ -1,6 +1,7 @@
 // Chains that were started with the same random stream aren't independent, so a report names them.
-import nuts { Chain, Draw, Parameter, Run, Settings }
+import nuts { Chain, Parameter, Run, Settings }
 import random { Rng }
+import ./by_hand { run_of_values }
 import ./saving { Format }
 import ./targets { example_chains, sales }
 
@@ -61,21 +62,8 @@ fn generator_at(index: Generator) -> Rng {
   Rng.from_stand_in((words[0], words[1], words[2], words[3])) else panic("it isn't all zeros")
 }
 
-fn draw_by_hand(index: Size) -> Draw {
-  Draw {
-    index,
-    is_warm_up: false,
-    point: [F64(index)],
-    log_density: 0,
-    divergence: none,
-    hit_depth_limit: false,
-    gradient_calls: 2,
-    acceptance: 1,
-  }
-}
-
 fn History.run(self) -> Run {
-  generator = @generator else return Run { draws: List.filled_by(4, i => draw_by_hand(i)) }
+  generator = @generator else return run_of_values([0, 1, 2, 3])
   parameters = [Parameter { start: F64(@start + 1) / 5.0, low: 0, high: 1 }]
   settings = Settings { warm_up_draws: @warm_up_draws, max_depth: 3 }
   var chain = Chain.new(parameters, sales, generator_at(generator), settings), run = Run {}
@@ -197,7 +185,8 @@ type Stretch = Int where 0 <= it <= 8
 type Nudge = Int where 0 <= it <= 2
 type Places = List<Place> where 1 <= it.size <= 8
 
-// The ticket's rule, from the counts of numbers taken and not from the generators' states.
+// README.md's rule for linking chains, worked out from the counts of numbers taken and not from the
+// generators' states.
 fn linked_to(first: Size, chains: [(Int, Int)]) -> List<Size> {
   var group: List<Size> = [first]
   for _ in chains {

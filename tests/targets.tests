@@ -1,5 +1,5 @@
 // Targets and measures that several files of tests share.
-import nuts { Chain, Draw, Parameter, Report, Run, Settings }
+import nuts { Chain, Parameter, Report, Run, Settings }
 import random
 
 // The README's example.
@@ -118,29 +118,6 @@ pub fn Fit.cost(self) -> F64 {
 
 pub fn table_of(chain: Chain) -> List<List<F64>> {
   chain.tuning.correlations?.rows else panic("the chain has no table")
-}
-
-// The report on runs that are built by hand, from each chain's points.
-pub fn report_on(chains: [List<List<F64>>]) -> Report {
-  nuts.report(chains.map(points => {
-    Run {
-      draws: List.filled_by(points.size, index => Draw {
-        index,
-        is_warm_up: false,
-        point: points[index],
-        log_density: 0,
-        divergence: none,
-        hit_depth_limit: false,
-        gradient_calls: 2,
-        acceptance: 1,
-      }),
-    }
-  }))
-}
-
-// The same, for chains whose one parameter took these values.
-pub fn report_on_values(chains: [List<F64>]) -> Report {
-  report_on(chains.map(values => values.map(value => List.filled(1, value))))
 }
 
 // Whether a parameter's values have about this center and spread, as they do if a chain is free.

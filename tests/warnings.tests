@@ -1,6 +1,6 @@
 // The warnings are how a user learns of poor mixing, so each threshold is tried from both sides.
-import nuts { Draw, Report, Run, Summary }
-import random
+import nuts { Report, Summary }
+import ./by_hand { report_on_values, run_of_points, series }
 
 // The warnings for a report whose second parameter has these diagnostics.
 fn warnings_for(
@@ -49,36 +49,9 @@ test "a diagnostic that isn't a number doesn't pass for a good one" {
   expect warnings_for(4, figures[0], figures[1], figures[2], figures[3]).size == 1
 }
 
-// Chains of 1000 draws with a variance of 1, each correlated so with the one before.
-fn series(count: Size, correlation: F64 = 0) -> List<List<F64>> {
-  var rng = random.new(each(1, 2, 3))
-  List.filled_by(count, _ => {
-    var value = rng.normal()
-    List.filled_by(1000, _ => {
-      value = correlation * value + (1.0 - correlation * correlation).sqrt() * rng.normal()
-      value
-    })
-  })
-}
-
-fn draw_at(index: Size, point: [F64]) -> Draw {
-  Draw {
-    index,
-    is_warm_up: false,
-    point,
-    log_density: 0,
-    divergence: none,
-    hit_depth_limit: false,
-    gradient_calls: 2,
-    acceptance: 1,
-  }
-}
-
-// The report on chains whose one parameter took these values, with no other trouble.
-fn report_on(chains: [List<F64>]) -> Report {
-  nuts.report(chains.map(values => {
-    Run { draws: List.filled_by(values.size, index => draw_at(index, [values[index]])) }
-  }))
+// Chains of 1000 draws, from each of three seeds.
+fn chains_of(count: Size, correlation: F64 = 0) -> List<List<F64>> {
+  series(count, 1000, correlation, seed: each(1, 2, 3))
 }
 
 fn warns_of_r_hat(report: Report) -> Bool {
@@ -86,20 +59,20 @@ fn warns_of_r_hat(report: Report) -> Bool {
 }
 
 test "chains that mix well get no warning" {
-  expect report_on(series(each(1, 4, 32), each(0.0, 0.3))).warnings().is_empty()
+  expect report_on_values(chains_of(each(1, 4, 32), each(0.0, 0.3))).warnings().is_empty()
 }
 
 test "a chain that's half a standard deviation off, or drifts by one, gets a warning" {
   (offset, drift) = each((0.5, 0.0), (-0.5, 1.0))
-  var chains = series(if drift > 0.0 { 1 } else { 4 })
+  var chains = chains_of(if drift > 0.0 { 1 } else { 4 })
   for i, edit value in chains[0] { value += offset + drift * F64(i) / 1000.0 }
-  expect warns_of_r_hat(report_on(chains))
+  expect warns_of_r_hat(report_on_values(chains))
 }
 
 test "a chain with the right center but half the spread gets a warning, from the folded R-hat" {
-  var chains = series(4)
+  var chains = chains_of(4)
   for edit value in chains[2] { value /= 2.0 }
-  report = report_on(chains)
+  report = report_on_values(chains)
   expect report.parameters[0].r_hat < 1.005 and warns_of_r_hat(report)
 }
 
@@ -123,7 +96,7 @@ test "chains that are apart, drifting or too narrow get a warning, whatever thei
   shape: Shape,
   strength: Strength,
 ) {
-  var chains = series(4)
+  var chains = chains_of(4)
   for i, edit value in chains[2] {
     match trouble {
       :apart => value -= 1.0
@@ -133,40 +106,36 @@ test "chains that are apart, drifting or too narrow get a warning, whatever thei
   }
 
   stretched = chains.map(chain => chain.map(value => shape.stretch(value, F64(strength))))
-  expect warns_of_r_hat(report_on(stretched))
+  expect warns_of_r_hat(report_on_values(stretched))
 }
 
 test "chains that mix well get no warning, whatever their shape" (
   shape: Shape,
   strength: Strength,
 ) {
-  stretched = series(4).map(chain => chain.map(value => shape.stretch(value, F64(strength))))
-  expect report_on(stretched).warnings().is_empty()
+  stretched = chains_of(4).map(chain => chain.map(value => shape.stretch(value, F64(strength))))
+  expect report_on_values(stretched).warnings().is_empty()
 }
 
 // Theory gives each chain 53 effective draws, so only a threshold that's for each chain sees this.
 test "chains that move slowly get a warning about their sample size" {
-  report = report_on(series(8, 0.9))
+  report = report_on_values(chains_of(8, 0.9))
   expect report.parameters[0].effective_sample_size > 200.0
   expect report.warnings().any(text => text.starts_with("Parameter 0 has an effective sample size"))
 }
 
 // R-hat averages over the chains, so with 64 it passes one that's stuck near the mean.
 test "a stuck chain gets a warning, however many good ones there are" {
-  var chains = series(each(4, 64))
+  var chains = chains_of(each(4, 64))
   (from, to) = each((0, 1000), (0, 500), (500, 1000))
   chains[2][from..to].fill(each(0.0, 0.5))
-  report = report_on(chains)
+  report = report_on_values(chains)
   expect report.stuck_chains == [2]
   expect report.warnings()[0] == "Chain 2 is stuck: a parameter didn't move for half of its draws."
 }
 
 test "a chain is stuck if any one parameter is, but not if it only pauses" {
-  var runs = List<Run>()
-  for values in series(3) {
-    runs.push(Run { draws: List.filled_by(1000, i => draw_at(i, [values[i], -values[i]])) })
-  }
-
+  var runs = chains_of(3).map(values => run_of_points(values.map(value => [value, -value])))
   for edit draw in runs[0].draws[1..999] { draw.point.fill(0.5) }
   for edit draw in runs[1].draws { draw.point[1] = 0.5 }
   expect nuts.report(runs).stuck_chains == [1]
