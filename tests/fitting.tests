@@ -1,27 +1,7 @@
 // Whole runs, warm-up included, on targets whose answers are known.
 import nuts { Chain, Parameter, Run, Settings }
 import random
-
-// A normal distribution in which each parameter has this correlation with the one before.
-data Normal { means: List<F64>, deviations: List<F64>, correlation: F64 = 0 }
-
-fn Normal.density(self, point: [F64], edit gradient: [F64]) -> F64 {
-  var total = 0.0, previous = 0.0
-  for i, x in point {
-    score = (x - @means[i]) / @deviations[i]
-    variance = if i == 0 { 1.0 } else { 1.0 - @correlation * @correlation }
-    surprise = score - @correlation * previous
-    total -= surprise * surprise / variance / 2.0
-    gradient[i] -= surprise / variance / @deviations[i]
-    if i > 0 {
-      gradient[i - 1] += @correlation * surprise / variance / @deviations[i - 1]
-    }
-
-    previous = score
-  }
-
-  total
-}
+import ./targets { Normal }
 
 fn fit(parameters: [Parameter], density: fn([F64], edit [F64]) -> F64) -> (Chain, Run) {
   var chain = Chain.new(parameters, density, random.new(each(1, 2, 3)))

@@ -1,14 +1,15 @@
 // Parameters so large that a step of an ordinary size is lost in their rounding.
 import nuts { Chain, Parameter, Settings }
 import random
-import ./targets { Series, fit, is_about }
+import ./targets { Normal, fit, is_about }
 
 test "a very large parameter's deviation is found beside an ordinary one" {
   set_time_limit(120s)
   (mean, deviation) = each((1e17, 1e14), (6e23, 6e20))
   settings = Settings { learns_correlations: each(false, true) }
+  target = Normal { means: [mean, 0], deviations: [deviation, 1] }
   report = fit([Parameter { start: mean }, Parameter { start: 0 }], (point, edit gradient) => {
-    Series { deviations: [deviation, 1] }.density([point[0] - mean, point[1]], edit gradient)
+    target.density(point, edit gradient)
   }, settings).report()
 
   expect (report.parameters[0].standard_deviation / deviation - 1.0).abs() < 0.1
@@ -30,35 +31,23 @@ fn Quantity.mean(self) -> F64 {
 
 fn Quantity.deviation(self) -> F64 { 10.0.powi(@decade + 1 - @digits) }
 
-// The last parameter is a standard normal.
-fn density(quantities: [Quantity], point: [F64], edit gradient: [F64]) -> F64 {
-  var total = 0.0
-  for i, x in point {
-    (mean, deviation) = if quantities.get(i) is some(one) {
-      (one.mean(), one.deviation())
-    } else {
-      (0.0, 1.0)
-    }
-
-    score = (x - mean) / deviation
-    gradient[i] = -score / deviation
-    total -= score * score / 2.0
+fn expect_spreads(quantities: [Quantity], learns_correlations: Bool, seed: u8) {
+  // The last parameter is a standard normal.
+  target = Normal {
+    means: quantities.map(one => one.mean()) + [0.0],
+    deviations: quantities.map(one => one.deviation()) + [1.0],
   }
 
-  total
-}
-
-fn expect_spreads(quantities: [Quantity], learns_correlations: Bool, seed: u8) {
   parameters =
     quantities.map(one => Parameter { start: one.mean() + F64(one.offset) * one.deviation() })
   var chain = Chain.new(
     parameters + [Parameter { start: 0 }],
-    (x, edit gradient) => density(quantities, x, edit gradient),
+    (x, edit gradient) => target.density(x, edit gradient),
     random.new(seed),
     Settings { learns_correlations },
   )
 
-  run = chain.sample((x, edit gradient) => density(quantities, x, edit gradient), 300)
+  run = chain.sample((x, edit gradient) => target.density(x, edit gradient), 300)
   for i, quantity in quantities {
     expect is_about(run.values(i), quantity.mean(), quantity.deviation())
   }

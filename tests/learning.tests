@@ -3,7 +3,7 @@ import json
 import nuts { Chain, Parameter, Run, Settings }
 import random
 import ./saving { Format }
-import ./targets { Fit, Series, demand, fit, learning, table_of, weeks, zeros }
+import ./targets { Fit, Normal, demand, fit, learning, table_of, weeks, zeros }
 
 test "a demand model with the calendar year is cheap, and its tuning can be reused" {
   set_time_limit(120s)
@@ -38,11 +38,11 @@ test "a demand model with the calendar year is cheap, and its tuning can be reus
 test "a tilted normal is cheap in any units, and its scales and table are learned" {
   set_time_limit(120s)
   target = each(
-    Series { deviations: [1e-6, 1e6], tie: 0.99999 },
-    Series { deviations: List.filled(50, 1.0), tie: 0.99 },
-    Series { deviations: [1e-30, 1e-28, 1e-29], tie: -0.999999999999 },
-    Series { deviations: [1, 1], tie: 0.99, mean: 1e6 },
-    Series { deviations: [7] },
+    Normal { deviations: [1e-6, 1e6], correlation: 0.99999 },
+    Normal { deviations: List.filled(50, 1.0), correlation: 0.99 },
+    Normal { deviations: [1e-30, 1e-28, 1e-29], correlation: -0.999999999999 },
+    Normal { means: [1e6, 1e6], deviations: [1, 1], correlation: 0.99 },
+    Normal { deviations: [7] },
   )
 
   found = target.fit()
@@ -50,7 +50,9 @@ test "a tilted normal is cheap in any units, and its scales and table are learne
   for chain in found.chains {
     for i, row in table_of(chain) {
       expect (chain.tuning.scales[i] / target.deviations[i] - 1.0).abs() < 0.01
-      for j, entry in row { expect (entry - target.tie.powi((i - j).abs())).abs() < 0.01 }
+      for j, entry in row {
+        expect (entry - target.correlation.powi((i - j).abs())).abs() < 0.01
+      }
     }
   }
 }
@@ -58,7 +60,7 @@ test "a tilted normal is cheap in any units, and its scales and table are learne
 test "a hundred independent normals stay cheap, even with fewer draws than parameters" {
   set_time_limit(120s)
   settings = Settings { ..learning, warm_up_draws: each(1000, 100) }
-  expect Series { deviations: List.filled(100, 1.0) }.fit(settings).cost() <= 15.0
+  expect Normal { deviations: List.filled(100, 1.0) }.fit(settings).cost() <= 15.0
 }
 
 fn logistic(point: [F64], edit gradient: [F64]) -> F64 {
@@ -78,8 +80,10 @@ const tilt: List<List<F64>> = [[1, 0.999999], [0.999999, 1]]
 test "a warm-up that's too short to change the scales leaves the table alone too" {
   given = each(none, some(tilt))
   warm_up_draws = each(0, 45, 46)
-  found =
-    Series { deviations: [2, 2], tie: 0.99999 }.fit(Settings { ..learning, warm_up_draws }, given)
+  found = Normal { deviations: [2, 2], correlation: 0.99999 }.fit(
+    Settings { ..learning, warm_up_draws },
+    given,
+  )
   for chain in found.chains {
     expect (chain.tuning.correlations?.rows == given) == (warm_up_draws < 46)
     expect (chain.tuning.scales == [1.0, 1.0]) == (warm_up_draws < 46)
@@ -88,10 +92,10 @@ test "a warm-up that's too short to change the scales leaves the table alone too
 
 test "warm-up starts from a given table, and unlearns one that's wrong" {
   settings = Settings { ..learning, warm_up_draws: 200 }
-  right = Series { deviations: [1, 1], tie: 0.999999 }.fit(settings, tilt)
+  right = Normal { deviations: [1, 1], correlation: 0.999999 }.fit(settings, tilt)
   expect right.runs.all(run => run.warm_up.sum(draw => draw.gradient_calls) < 20 * 200)
 
-  wrong = Series { deviations: [1e-3, 1e3] }.fit(learning, tilt)
+  wrong = Normal { deviations: [1e-3, 1e3] }.fit(learning, tilt)
   expect wrong.cost() <= 15.0 and wrong.chains.all(chain => table_of(chain)[0][1].abs() < 0.01)
 }
 
@@ -103,8 +107,10 @@ const bounded: List<Parameter> = [
 // The log of the first and the log odds of the second are standard normals.
 fn tied_within_bounds(point: [F64], edit gradient: [F64]) -> F64 {
   (a, b) = (point[0], point[1])
-  normal =
-    Series { deviations: [1, 1], tie: 0.99 }.density([a.ln(), (b / (1.0 - b)).ln()], edit gradient)
+  normal = Normal { deviations: [1, 1], correlation: 0.99 }.density(
+    [a.ln(), (b / (1.0 - b)).ln()],
+    edit gradient,
+  )
   gradient[0] = (gradient[0] - 1.0) / a
   gradient[1] = (gradient[1] - 1.0 + 2.0 * b) / (b * (1.0 - b))
   normal - (a * b * (1.0 - b)).ln()

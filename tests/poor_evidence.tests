@@ -2,7 +2,7 @@
 // accepted.
 import nuts { Chain, Parameter, Run, Settings }
 import random
-import ./targets { Series, fit, learning, table_of, zeros }
+import ./targets { Normal, fit, learning, table_of, zeros }
 
 fn flat(_point: [F64], edit _gradient: [F64]) -> F64 { 0 }
 
@@ -48,7 +48,7 @@ test "a chain that never moves keeps the table and the scales that it had" {
 test "a parameter that can't move keeps its scale, and the others are still learned" {
   parameters = zeros(2) + [Parameter { start: 1e30 }]
   var chain = Chain.new(parameters, flat, random.new(1), Settings { ..learning, max_depth: 6 })
-  pair = Series { deviations: [1, 1], tie: 0.99 }
+  pair = Normal { deviations: [1, 1], correlation: 0.99 }
   _ = watched(edit chain, 1000, (point, edit gradient) => {
     gradient[2] = 1e30 - point[2]
     pair.density(point[..2], edit gradient[..2]) - (point[2] - 1e30).powi(2) / 2.0
@@ -61,7 +61,7 @@ test "a parameter that can't move keeps its scale, and the others are still lear
 test "a flat parameter whose steps were lost in rounding is freed, and the others are still learned" {
   parameters = zeros(2) + [Parameter { start: 1e30 }]
   var chain = Chain.new(parameters, flat, random.new(1), Settings { ..learning, max_depth: 6 })
-  pair = Series { deviations: [1, 1], tie: 0.99 }
+  pair = Normal { deviations: [1, 1], correlation: 0.99 }
   run = watched(edit chain, 1001, (point, edit gradient) => {
     pair.density(point[..2], edit gradient[..2])
   })

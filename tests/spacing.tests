@@ -2,7 +2,7 @@
 import nuts { Chain, Draw, Parameter, Run, Settings, Spacing }
 import random
 import ./saving { Format }
-import ./targets { Fit, Series, example_chains, learning, sales, table_of, zeros }
+import ./targets { Fit, Normal, example_chains, learning, sales, table_of, zeros }
 
 fn example() -> List<Chain> { example_chains([0, 1, 2, 3]) }
 
@@ -79,7 +79,7 @@ test "the rest of a warm-up is returned whole, and the counting starts after it"
   expect first_values(run) == ["0.093877", "0.148558", "0.181368"]
 }
 
-const tied_pair = Series { deviations: [1, 1], tie: 0.99 }
+const tied_pair = Normal { deviations: [1, 1], correlation: 0.99 }
 
 fn tied(x: [F64], edit gradient: [F64]) -> F64 { tied_pair.density(x, edit gradient) }
 

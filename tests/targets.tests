@@ -55,19 +55,21 @@ pub fn walled_trio(x: [F64], edit gradient: [F64]) -> F64 {
 
 pub const learning = Settings { learns_correlations: true }
 
-// Numbers i and j have a correlation of `tie` to the power |i - j|.
-pub data Series { deviations: List<F64>, tie: F64 = 0, mean: F64 = 0 }
+// A normal distribution in which each parameter has this correlation with the one before. So
+// parameters i and j have that to the power |i - j|. If no means are given, they're all 0.
+pub data Normal { means: List<F64> = [], deviations: List<F64>, correlation: F64 = 0 }
 
-pub fn Series.density(self, point: [F64], edit gradient: [F64]) -> F64 {
+pub fn Normal.density(self, point: [F64], edit gradient: [F64]) -> F64 {
   var total = 0.0, previous = 0.0
   for i, x in point {
-    score = x / @deviations[i] - @mean
-    variance = if i == 0 { 1.0 } else { 1.0 - @tie * @tie }
-    surprise = score - @tie * previous
+    mean = if @means.is_empty() { 0.0 } else { @means[i] }
+    score = (x - mean) / @deviations[i]
+    variance = if i == 0 { 1.0 } else { 1.0 - @correlation * @correlation }
+    surprise = score - @correlation * previous
     total -= surprise * surprise / variance / 2.0
     gradient[i] -= surprise / variance / @deviations[i]
     if i > 0 {
-      gradient[i - 1] += @tie * surprise / variance / @deviations[i - 1]
+      gradient[i - 1] += @correlation * surprise / variance / @deviations[i - 1]
     }
 
     previous = score
@@ -103,7 +105,7 @@ pub fn fit(
 
 pub fn zeros(size: Size) -> List<Parameter> { List.filled(size, Parameter { start: 0 }) }
 
-pub fn Series.fit(self, settings: Settings = learning, given: List<List<F64>>? = none) -> Fit {
+pub fn Normal.fit(self, settings: Settings = learning, given: List<List<F64>>? = none) -> Fit {
   fit(zeros(@deviations.size), (x, edit gradient) => @density(x, edit gradient), settings, given)
 }
 
