@@ -2,7 +2,7 @@
 import nuts { Chain, Parameter, Run, Settings }
 import random
 import ./saving { Format }
-import ./targets { demand, fit, is_about }
+import ./targets { demand, fit, is_about, log_rate }
 
 test "the demand model comes in from a start that's too high" {
   set_time_limit(120s)
@@ -10,12 +10,6 @@ test "the demand model comes in from a start that's too high" {
   expect report.warnings().is_empty()
   expect (report.parameters[1].mean + 1.81).abs() < 0.02
   expect (report.parameters[1].standard_deviation - 0.095).abs() < 0.01
-}
-
-// The parameter is the log of the rate that gave a count of 200.
-fn log_rate(point: [F64], edit gradient: [F64]) -> F64 {
-  gradient[0] = 200.0 - point[0].exp()
-  200.0 * point[0] - point[0].exp()
 }
 
 test "the log of a rate comes in from a start that's too high" {

@@ -7,7 +7,7 @@ import bytes { Anywhere, Bytes }
 import json { Json }
 import nuts { Chain, Run }
 import ./saving { Format }
-import ./targets { walled_trio }
+import ./targets { large_pair, log_rate, walled_trio }
 
 const files = embed "old_saves/"
 
@@ -91,4 +91,32 @@ test "a chain that was saved after an older warm-up makes the draws it did" {
   expect calls_in(run) == 813
   expect (run.draws.sum(draw => draw.acceptance) - 88.18514675534144).abs() < 1e-9
   expect_point(run.draws[99].point, [-2.616964654767565, 1.609485029120934, 0.6796663744366681])
+}
+
+fn expect_same_save(chain: Chain, name: Str) {
+  for format in Format.all { expect format.save(chain) == saved(name, format) }
+}
+
+// It started at 200, with stream 0 of seed 2027, and has made 50 draws.
+test "a chain that was saved in a descent is saved again as it was, and makes the draws it did" {
+  var chain = read_both<Chain>("chain_descending")
+  expect_same_save(chain, "chain_descending")
+  expect json.encode(chain).contains(`"arrival":50`) and chain.draws_made == 50
+
+  run = chain.sample(log_rate, 100)
+  expect run.warm_up.sum(draw => draw.gradient_calls) == 3534 and calls_in(run) == 332
+  expect_point(run.warm_up[0].point, [100])
+  expect_point(run.draws[99].point, [5.324716783842792])
+}
+
+// It started at the means, with stream 0 of seed 2027, and has made 100 draws.
+test "a chain that was saved in a trial is saved again as it was, and makes the draws it did" {
+  var chain = read_both<Chain>("chain_on_trial")
+  expect_same_save(chain, "chain_on_trial")
+  expect json.encode(chain).contains(`"guess":`) and chain.tuning.scales[0] == 512.0
+
+  run = chain.sample(large_pair, 100)
+  expect run.warm_up.sum(draw => draw.gradient_calls) == 32_492 and calls_in(run) == 456
+  [x, y] = run.draws[99].point else panic("it has two parameters")
+  expect_point([x / 1e14, y], [1000.208193746354, -1.6572417065612253])
 }

@@ -44,6 +44,12 @@ pub fn demand(point: [F64], edit gradient: [F64]) -> F64 {
   total
 }
 
+// The parameter is the log of the rate that gave a count of 200.
+pub fn log_rate(point: [F64], edit gradient: [F64]) -> F64 {
+  gradient[0] = 200.0 - point[0].exp()
+  200.0 * point[0] - point[0].exp()
+}
+
 // The second parameter is above 0, and the third is between 0 and 1. The first has no bounds but a
 // wall, so that some trajectories diverge.
 pub fn walled_trio(x: [F64], edit gradient: [F64]) -> F64 {
@@ -76,6 +82,11 @@ pub fn Normal.density(self, point: [F64], edit gradient: [F64]) -> F64 {
   }
 
   total
+}
+
+// A normal so large that a step of an ordinary size is lost in its rounding, beside a standard one.
+pub fn large_pair(point: [F64], edit gradient: [F64]) -> F64 {
+  Normal { means: [1e17, 0], deviations: [1e14, 1] }.density(point, edit gradient)
 }
 
 pub data Fit { chains: List<Chain> = [], runs: List<Run> = [] }
