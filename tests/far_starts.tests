@@ -1,8 +1,9 @@
 // Starts that are so far off that the log density's last digit is worth more than 1.
 import nuts { Chain, Parameter, Run, Settings }
 import random
+import ./bowl { bowl }
 import ./saving { Format }
-import ./targets { demand, fit, is_about, log_rate }
+import ./targets { demand, fit, is_about, log_rate, table_of }
 
 test "the demand model comes in from a start that's too high" {
   set_time_limit(120s)
@@ -101,4 +102,30 @@ test "a chain that lands on a flat top, or has a huge constant, isn't thrown off
   }, Settings {})
 
   expect found.runs.all(run => is_about(run.values(0), 0, 0.56))
+}
+
+test "a bounded parameter comes in from far above its bound, and only diverges in warm-up" {
+  report = fit([Parameter { start: 1e30, low: 0 }], (x, edit gradient) => {
+    gradient[0] = 1.0 / x[0] - 1.0
+    x[0].ln() - x[0]
+  }, Settings {}).report()
+
+  expect (report.parameters[0].mean - 2.0).abs() < 0.2
+  expect (report.parameters[0].standard_deviation - 1.414).abs() < 0.1
+  expect report.warnings().is_empty()
+  expect not report.warm_up_divergences.is_empty() and report.divergences.is_empty()
+}
+
+test "a descent keeps a given table and its scales" {
+  given: List<List<F64>> = [[1, 0.5], [0.5, 1]]
+  found = fit([Parameter { start: 1e100 }, Parameter { start: 0 }], bowl, Settings {}, given)
+  for chain in found.chains {
+    expect table_of(chain) == given and chain.tuning.scales == [1.0, 1.0]
+  }
+
+  report = found.report()
+  expect report.warnings().is_empty()
+  for summary in report.parameters {
+    expect summary.mean.abs() < 0.1 and (summary.standard_deviation - 1.0).abs() < 0.1
+  }
 }

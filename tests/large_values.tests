@@ -1,7 +1,7 @@
 // Parameters so large that a step of an ordinary size is lost in their rounding.
 import nuts { Chain, Parameter, Settings }
 import random
-import ./targets { Normal, fit, is_about }
+import ./targets { Fit, Normal, fit, is_about, large_pair }
 
 test "a very large parameter's deviation is found beside an ordinary one" {
   set_time_limit(120s)
@@ -13,6 +13,27 @@ test "a very large parameter's deviation is found beside an ordinary one" {
   }, settings).report()
 
   expect (report.parameters[0].standard_deviation / deviation - 1.0).abs() < 0.1
+  expect (report.parameters[1].standard_deviation - 1.0).abs() < 0.1
+  expect report.warnings().is_empty()
+}
+
+fn fit_with_identity(learns_correlations: Bool) -> Fit {
+  parameters = [Parameter { start: 1e17 }, Parameter { start: 0 }]
+  identity: List<List<F64>> = [[1, 0], [0, 1]]
+  fit(parameters, large_pair, Settings { learns_correlations }, identity)
+}
+
+test "a very large parameter stays stuck if a given table keeps its scale" {
+  set_time_limit(120s)
+  found = fit_with_identity(learns_correlations: false)
+  expect found.chains.all(chain => chain.tuning.scales == [1.0, 1.0])
+  expect found.runs.all(run => (run.warm_up + run.draws).all(draw => draw.point[0] == 1e17))
+  expect found.report().stuck_chains == [0, 1, 2, 3]
+}
+
+test "a very large parameter is freed if warm-up may change the given table" {
+  report = fit_with_identity(learns_correlations: true).report()
+  expect (report.parameters[0].standard_deviation / 1e14 - 1.0).abs() < 0.1
   expect (report.parameters[1].standard_deviation - 1.0).abs() < 0.1
   expect report.warnings().is_empty()
 }

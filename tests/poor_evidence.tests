@@ -2,13 +2,9 @@
 // accepted.
 import nuts { Chain, Parameter, Run, Settings }
 import random
-import ./targets { Normal, fit, learning, table_of, zeros }
+import ./targets { Normal, finite_only_at_start, fit, learning, table_of, zeros }
 
 fn flat(_point: [F64], edit _gradient: [F64]) -> F64 { 0 }
-
-fn finite_only_at_start(point: [F64], edit _gradient: [F64]) -> F64 {
-  if point.all(x => x == 0.0) { 0 } else { F64.nan() }
-}
 
 // Makes draws one at a time, and offers each table along the way to a new chain.
 fn watched(edit chain: Chain, count: Size, density: fn([F64], edit [F64]) -> F64) -> Run {

@@ -55,6 +55,12 @@ test "a run reads back as it was written" {
   expect each(Format.all).reload(run) == run
 }
 
+test "JSON with none of a run's members is read as an empty run, which a report refuses" {
+  run = json.decode<Run>("\{}")
+  expect run == Run {}
+  expect nuts.report([run]) fails :too_few_draws
+}
+
 test "a saved chain that makes no sense is refused" {
   saved = json.encode(started(1))
   (sound, broken) = each(

@@ -1,8 +1,10 @@
 // A spacing keeps the last of every so many draws, and reports the trouble of the others.
-import nuts { Chain, Draw, Parameter, Run, Settings, Spacing }
+import nuts { Chain, Draw, Parameter, Run, Settings, Spacing, UnmixedChain }
 import random
 import ./saving { Format }
-import ./targets { Fit, Normal, example_chains, learning, sales, table_of, zeros }
+import ./targets {
+  Fit, Normal, example_chains, finite_only_at_start, learning, sales, table_of, zeros,
+}
 
 fn example() -> List<Chain> { example_chains([0, 1, 2, 3]) }
 
@@ -161,6 +163,19 @@ test "spaced chains are still warned of if they share a stream or are stuck" {
   report = nuts.report(runs)
   expect report.shared_streams == [[0, 2]] and report.stuck_chains == [3]
   expect report.divergences.size == 500
+}
+
+test "mobility is judged once 100 draws are kept, however many more were skipped" {
+  (count, listed, divergences) = each((100, 2, 2000), (99, 0, 1980))
+  settings = Settings { warm_up_draws: 0 }
+  report = nuts.report(List.filled_by(2, index => {
+    var chain = Chain.new(zeros(1), finite_only_at_start, random.stream(2027, index), settings)
+    chain.sample(finite_only_at_start, count, spacing: 10)
+  }))
+
+  expect report.unmixed_chains
+    == List.filled_by(listed, chain => UnmixedChain { parameter: 0, chain, mobility: 0 })
+  expect report.stuck_chains == [0, 1] and report.divergences.size == divergences
 }
 
 data Canceled {}

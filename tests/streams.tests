@@ -178,6 +178,19 @@ test groups_of_moved {
   [(0, 20_000), (0, 0), (0, 30_001)]                      => []
 }
 
+fn default_run(rng: Rng, count: Size) -> Run {
+  var chain = Chain.new([Parameter { start: 0.2, low: 0, high: 1 }], sales, rng)
+  chain.sample(sales, count)
+}
+
+test "a spliced run is in a group for each of its streams, and doesn't link them" {
+  var spliced = default_run(moved_on(0, 0), 4)
+  spliced.append(default_run(moved_on(1, 0), 4))
+  others = [moved_on(0, 5000), moved_on(1, 10_000), moved_on(1, 20_001)]
+  report = nuts.report([spliced] + others.map(rng => default_run(rng, 8)))
+  expect report.shared_streams == [[0, 1], [0, 2]]
+}
+
 // Multiples of 5,000, give or take 1, so that many gaps are just inside or outside the limit.
 data Place { stream: Bit, stretch: Stretch, nudge: Nudge }
 type Bit = Int where 0 <= it <= 1

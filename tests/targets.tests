@@ -50,6 +50,11 @@ pub fn log_rate(point: [F64], edit gradient: [F64]) -> F64 {
   200.0 * point[0] - point[0].exp()
 }
 
+// Every trajectory from a start of zeros diverges, so the chain never moves.
+pub fn finite_only_at_start(point: [F64], edit _gradient: [F64]) -> F64 {
+  if point.all(x => x == 0.0) { 0 } else { F64.nan() }
+}
+
 // The second parameter is above 0, and the third is between 0 and 1. The first has no bounds but a
 // wall, so that some trajectories diverge.
 pub fn walled_trio(x: [F64], edit gradient: [F64]) -> F64 {
