@@ -10,6 +10,7 @@ import ./dynamics { Site }
 import ./guess { Guess }
 import ./step_size { StepSearch }
 import ./trajectory { Transition, Tuning }
+import ./windows { window_around }
 
 pub data Tuner {
   search: StepSearch,
@@ -187,32 +188,6 @@ fn learn_scales(edit scales: [F64], spreads: [Spread], count: F64) -> F64 {
 // that there is, and the draws themselves report the trouble.
 fn propose(edit value: F64, estimate: F64) {
   if 0.0 < estimate < F64.infinity() { value = estimate }
-}
-
-const first_window = 25
-
-// The draws from `start` up to but not including `end`.
-data Window { start: Int, end: Int }
-
-// The window that a draw is in, in a warm-up of this length. After a descent, the windows are
-// fitted into what's left, and the chain has already done most of the opening's work.
-fn window_around(index: Size, length: Size, arrival: Size) -> Window? {
-  left = length - arrival
-  opening = arrival + min(if arrival == 0 { 75 } else { 15 }, left * 15 / 100)
-  closing = max(min(50, left / 3), left / 10)
-  last_end = length - closing
-  if not (opening <= index < last_end) or last_end - opening < first_window { return none }
-
-  var start = opening, size = first_window
-
-  // A window takes all that's left if the next one wouldn't fit.
-  while start + 3 * size <= last_end {
-    if index < start + size { return Window { start, end: start + size } }
-    start += size
-    size *= 2
-  }
-
-  Window { start, end: last_end }
 }
 
 // Running sums for one parameter over one window, in units of its current scale.
