@@ -46,15 +46,20 @@ pub fn Tuner.learn(
   propose(edit tuning.step_size, if index + 1 == length { @search.best() } else { trial })
 
   if descent.is_under_way(moved, index, @arrival) { @start_over(index, moved.site, edit tuning) }
-  if learns_correlations or tuning.correlations is none { @review_guesses(moved, edit tuning) }
+  if may_change_scales(tuning, learns_correlations) { @review_guesses(moved, edit tuning) }
 
   window = window_around(index, length, @arrival) else return
   count = F64(index + 1 - window.start)
   if learns_correlations and @moments is none { @moments = Moments.new(@spreads.size) }
   @observe(moved.site, tuning.scales, count)
   if index + 1 == window.end {
-    @rescale(edit tuning, count, target_acceptance, learns_correlations)
+    @end_window(count, target_acceptance, learns_correlations, edit tuning)
   }
+}
+
+// A table that isn't being learned keeps its scales, since it's little use with any others.
+fn may_change_scales(tuning: Tuning, learns_correlations: Bool) -> Bool {
+  learns_correlations or tuning.correlations is none
 }
 
 // Nothing that was learned further up a slope holds lower down. The search would be slow to forget
@@ -114,74 +119,105 @@ fn Tuner.observe(edit self, site: Site, scales: [F64], count: F64) {
   if edit @moments is some(moments) { moments.add(site.position, site.gradient, scales, count) }
 }
 
-fn Tuner.rescale(
+// Retunes from the window that has just had the last of its `count` draws.
+fn Tuner.end_window(
   edit self,
-  edit tuning: Tuning,
   count: F64,
   target_acceptance: F64,
   learns_correlations: Bool,
+  edit tuning: Tuning,
 ) {
   claim if (old tuning).is_usable() { tuning.is_usable() }
   claim tuning.scales.size == old tuning.scales.size and @spreads.size == old @spreads.size
   claim learns_correlations or tuning.keeps_table_of(old tuning)
 
-  (last_step, last_scales) = (@search.best(), copy tuning.scales)
-  var least_growth = 1.0
-  if @moments.take() is some(moments) and learns_correlations {
-    if moments.estimate(count, tuning.correlations) is some(estimate) {
-      for i, growth in estimate.growths {
-        propose(edit tuning.scales[i], tuning.scales[i] * growth)
-      }
-
-      tuning.correlations = estimate.correlations
-      least_growth = estimate.least_growth
+  evidence = @take_evidence(count, tuning.scales)
+  if may_change_scales(tuning, learns_correlations) {
+    least_growth = if learns_correlations and evidence.moments is some(moments) {
+      evidence.learn_scales_and_table(moments, edit tuning)
+    } else {
+      evidence.learn_scales(edit tuning.scales)
     }
-  } else if tuning.correlations is none {
-    // A table that isn't being learned keeps its scales, since it's little use with any others.
-    least_growth = learn_scales(edit tuning.scales, @spreads, count)
+
+    // The parameter that was narrowest for its scale limited the step, so it keeps the same stride.
+    @restart_search(evidence.step_size / least_growth, target_acceptance, edit tuning.step_size)
+    evidence.lengthen_lost_steps(tuning.step_size, edit tuning.scales)
+    @open_trials(evidence, tuning.scales)
+  } else {
+    @restart_search(evidence.step_size, target_acceptance, edit tuning.step_size)
+  }
+}
+
+// The sums over a whole window, with the scales and the step size that its draws were made with.
+type Evidence {
+  sums: List<Spread>,
+  moments: Moments?,
+  count: F64,
+  scales: List<F64>,
+  step_size: F64,  // The one that the search had settled on.
+}
+
+// Leaves empty sums for the next window.
+fn Tuner.take_evidence(edit self, count: F64, scales: [F64]) -> Evidence {
+  moments = @moments.take()
+  sums = replace(edit @spreads, List.filled(@spreads.size, Spread {}))
+  Evidence { sums, moments, count, scales, step_size: @search.best() }
+}
+
+// Returns the least that any scale was multiplied by.
+fn Evidence.learn_scales(self, edit scales: [F64]) -> F64 {
+  var least_growth = F64.infinity()
+  for i, sums in @sums {
+    propose(edit scales[i], @scales[i] * sums.scale(@count))
+    least_growth = min(least_growth, scales[i] / @scales[i])
   }
 
-  // The parameter that was narrowest for its scale limited the step, so it keeps the same stride.
-  propose(edit tuning.step_size, last_step / least_growth)
+  least_growth
+}
+
+// Returns about the least that the deviation in any direction was multiplied by.
+fn Evidence.learn_scales_and_table(self, moments: Moments, edit tuning: Tuning) -> F64 {
+  estimate = moments.estimate(@count, tuning.correlations) else return 1
+  for i, growth in estimate.growths { propose(edit tuning.scales[i], @scales[i] * growth) }
+  tuning.correlations = estimate.correlations
+  estimate.least_growth
+}
+
+fn Tuner.restart_search(edit self, from: F64, target_acceptance: F64, edit step_size: F64) {
+  propose(edit step_size, from)
 
   // Acceptance can beat a high target only by a little, so the search climbs very slowly, though it
   // falls fast. One that's far below starts over from above, with a step of at least a whole scale.
   if @search.is_far_too_small(target_acceptance) {
-    propose(edit tuning.step_size, max(tuning.step_size, 1.0))
-    @search = StepSearch.new(tuning.step_size)
+    propose(edit step_size, max(step_size, 1.0))
+    @search = StepSearch.new(step_size)
   } else {
-    @search = StepSearch.near(tuning.step_size)
-  }
-
-  finished = replace(edit @spreads, List.filled(@spreads.size, Spread {}))
-  if not learns_correlations and tuning.correlations is not none { return }
-  for i, sums in finished {
-    seen = sums.as_guess(last_scales[i], last_step, count)
-
-    // A parameter that didn't move may have lost every step in rounding, so it needs longer ones.
-    // A power of two is undone exactly, where any other rounding would pass for a move.
-    growth = least_stride * seen.center.abs() / (tuning.step_size * last_scales[i])
-    if not sums.has_moved() and growth > 1.0 {
-      propose(edit tuning.scales[i], last_scales[i] * growth.log2().ceil().exp2())
-    }
-
-    if tuning.scales[i] > 2.0 * seen.spread { @spreads[i].guess = seen }
+    @search = StepSearch.near(step_size)
   }
 }
 
 // This much of a position is 16 to 32 of its last digit, so most steps of that size will show.
 const least_stride = 16.0 * F64.epsilon()
 
-// Returns the least that any scale was multiplied by.
-fn learn_scales(edit scales: [F64], spreads: [Spread], count: F64) -> F64 {
-  var least_growth = F64.infinity()
-  for i, spread in spreads {
-    before = scales[i]
-    propose(edit scales[i], before * spread.scale(count))
-    least_growth = min(least_growth, scales[i] / before)
-  }
+// A parameter that didn't move may have lost every step in rounding, so it needs longer ones.
+fn Evidence.lengthen_lost_steps(self, step_size: F64, edit scales: [F64]) {
+  for i, sums in @sums {
+    if sums.has_moved() { continue }
+    position = sums.mean * @scales[i]
+    growth = least_stride * position.abs() / (step_size * @scales[i])
 
-  least_growth
+    // A power of two is undone exactly, where any other rounding would pass for a move.
+    if growth > 1.0 {
+      propose(edit scales[i], @scales[i] * growth.log2().ceil().exp2())
+    }
+  }
+}
+
+fn Tuner.open_trials(edit self, evidence: Evidence, scales: [F64]) {
+  for i, sums in evidence.sums {
+    seen = sums.as_guess(evidence.scales[i], evidence.step_size, evidence.count)
+    if scales[i] > 2.0 * seen.spread { @spreads[i].guess = seen }
+  }
 }
 
 // An estimate can overflow or vanish, as when the chain is stuck. The old value is then the best
