@@ -3,11 +3,18 @@
 // The step size is tuned throughout. After an opening in which the chain finds the bulk of the
 // target, the scales, and the correlations if those are wanted, are estimated afresh in each of a
 // series of windows that double in length. A closing stretch then fits the step size to the last
-// ones. If a chain starts very far off, all of that waits until it has come in.
+// ones. windows.stet has that schedule.
+//
+// Warm-up also steps in to free a chain, in three ways:
+// - If it starts very far off, all of the above waits until it has come in (descent.stet).
+// - If a parameter's steps are all lost in rounding, the end of the window lengthens them.
+// - If a new scale is far wider than its window's draws, it's put on trial, and any later draw of
+//   warm-up may withdraw it (trial.stet).
+part trial
+
 import ./covariance { Moments }
 import ./descent
 import ./dynamics { Site }
-import ./guess { Guess }
 import ./step_size { StepSearch }
 import ./trajectory { Transition, Tuning }
 import ./windows { window_around }
@@ -46,7 +53,7 @@ pub fn Tuner.learn(
   propose(edit tuning.step_size, if index + 1 == length { @search.best() } else { trial })
 
   if descent.is_under_way(moved, index, @arrival) { @start_over(index, moved.site, edit tuning) }
-  if may_change_scales(tuning, learns_correlations) { @review_guesses(moved, edit tuning) }
+  if may_change_scales(tuning, learns_correlations) { @review_trials(moved, edit tuning) }
 
   window = window_around(index, length, @arrival) else return
   count = F64(index + 1 - window.start)
@@ -70,45 +77,6 @@ fn Tuner.start_over(edit self, index: Size, site: Site, edit tuning: Tuning) {
   @spreads.fill(Spread {})
   @moments = none
   @arrival = index + 1
-}
-
-fn Tuner.review_guesses(edit self, moved: Transition, edit tuning: Tuning) {
-  claim if (old tuning).is_usable() { tuning.is_usable() }
-  claim tuning.scales.size == old tuning.scales.size and @spreads.size == old @spreads.size
-  claim if old tuning.correlations is none { tuning.correlations is none }
-
-  var refuted = List<(Size, Guess)>()
-  for i, edit sums in @spreads {
-    var guess = sums.guess.take() else continue
-    verdict = guess.judge(moved, i, tuning.scales[i])
-    if verdict is not :borne_out { sums.guess = guess }
-    if verdict is :refuted { refuted.push((i, guess)) }
-  }
-
-  // A density that isn't finite doesn't say which parameter met an edge. The likeliest is the one
-  // that had spread over the fewest strides, and the rest get another draw.
-  if moved.divergence?.cause is some(:non_finite_density) {
-    refuted.sort_by(((_, guess)) => guess.spread / guess.stride)
-    refuted.truncate(1)
-  }
-
-  for (i, guess) in refuted { @fall_back(i, guess, edit tuning) }
-
-  // A scale's correlations came from the same evidence, and are no use without it.
-  if not refuted.is_empty() and tuning.correlations is some(learned) {
-    tuning.correlations = learned.without(refuted.map(((i, _)) => i))
-  }
-}
-
-// Gives a parameter the scale of its draws, and undoes what its guess did to the step size.
-fn Tuner.fall_back(edit self, parameter: Size, guess: Guess, edit tuning: Tuning) {
-  ratio = tuning.scales[parameter] / guess.spread
-  @spreads[parameter].guess = none
-  @spreads[parameter].divide_scale(ratio)
-  if edit @moments is some(moments) { moments.divide_scale(parameter, ratio) }
-  propose(edit tuning.scales[parameter], guess.spread)
-  propose(edit tuning.step_size, max(tuning.step_size, guess.stride / guess.spread))
-  @search = StepSearch.near(tuning.step_size)
 }
 
 fn Tuner.observe(edit self, site: Site, scales: [F64], count: F64) {
@@ -213,13 +181,6 @@ fn Evidence.lengthen_lost_steps(self, step_size: F64, edit scales: [F64]) {
   }
 }
 
-fn Tuner.open_trials(edit self, evidence: Evidence, scales: [F64]) {
-  for i, sums in evidence.sums {
-    seen = sums.as_guess(evidence.scales[i], evidence.step_size, evidence.count)
-    if scales[i] > 2.0 * seen.spread { @spreads[i].guess = seen }
-  }
-}
-
 // An estimate can overflow or vanish, as when the chain is stuck. The old value is then the best
 // that there is, and the draws themselves report the trouble.
 fn propose(edit value: F64, estimate: F64) {
@@ -231,7 +192,8 @@ pub data Spread {
   mean: F64 = 0,
   squared_deviations: F64 = 0,
   squared_gradients: F64 = 0,
-  guess: Guess? = none,  // If that scale is still on trial.
+  // That scale's trial, while it lasts. Saved chains have it under this name.
+  guess: Trial? = none,
 }
 
 // `count` includes this draw. Welford's update keeps a small variance accurate beside a large mean.
@@ -248,20 +210,15 @@ fn Spread.add(edit self, position: F64, gradient: F64, count: F64) {
 fn Spread.scale(self, count: F64) -> F64 {
   is_flat = @squared_gradients == 0.0
   if is_flat {
-    (@squared_deviations / count).sqrt()
+    @deviation(count)
   } else {
     (@squared_deviations.sqrt() / @squared_gradients.sqrt()).sqrt()
   }
 }
 
-fn Spread.has_moved(self) -> Bool { @squared_deviations != 0.0 }
+fn Spread.deviation(self, count: F64) -> F64 { (@squared_deviations / count).sqrt() }
 
-// What these draws showed, which were made with this scale and step size. A parameter that didn't
-// move can only fall back on the scale that it had.
-fn Spread.as_guess(self, scale: F64, step_size: F64, count: F64) -> Guess {
-  spread = if @has_moved() { (@squared_deviations / count).sqrt() } else { 1.0 }
-  Guess { center: @mean * scale, spread: spread * scale, stride: step_size * scale }
-}
+fn Spread.has_moved(self) -> Bool { @squared_deviations != 0.0 }
 
 // Puts the sums in units of a scale that's this many times smaller. The ratio's square may
 // overflow.
