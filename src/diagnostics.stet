@@ -90,7 +90,7 @@ fn summary_of(chains: [List<F64>], order: [Int]) -> Summary {
 }
 
 fn summarize_scaled(chains: [List<F64>], order: [Int]) -> Summary {
-  pooled = Moments.of(chains.join([]))
+  pooled = MeanAndVariance.of(chains.join([]))
   halves = Halves.of(chains)
   var summary = Summary {
     mean: pooled.origin + pooled.offset,
@@ -113,7 +113,7 @@ fn summarize_scaled(chains: [List<F64>], order: [Int]) -> Summary {
 }
 
 fn folded_r_hat(chains: [List<F64>]) -> F64 {
-  pooled = Moments.of(chains.join([]))
+  pooled = MeanAndVariance.of(chains.join([]))
   Halves.of(chains.map(chain => chain.map(value => pooled.deviation(value).abs()))).r_hat()
 }
 
@@ -131,20 +131,20 @@ fn ranks_of(chains: [List<F64>], order: [Int]) -> List<List<F64>> {
 
 // The mean is kept as an offset from the first value. Their sum may round by as much as the values
 // differ, which would pass for a difference between halves.
-data Moments { origin: F64, offset: F64, variance: F64 = 0 }
+data MeanAndVariance { origin: F64, offset: F64, variance: F64 = 0 }
 
-fn Moments.of(values: [F64]) -> Moments {
+fn MeanAndVariance.of(values: [F64]) -> MeanAndVariance {
   require values.size >= 2
 
   // Measuring from the first value also gives a constant series a variance of exactly 0.
   origin = values[0]
   offset = math.sum_of(values, value => value - origin) / F64(values.size)
-  center = Moments { origin, offset }
+  center = MeanAndVariance { origin, offset }
   squares = math.sum_of(values, value => center.deviation(value).powi(2))
-  Moments { ..center, variance: squares / F64(values.size - 1) }
+  MeanAndVariance { ..center, variance: squares / F64(values.size - 1) }
 }
 
-fn Moments.deviation(self, value: F64) -> F64 { (value - @origin) - @offset }
+fn MeanAndVariance.deviation(self, value: F64) -> F64 { (value - @origin) - @offset }
 
 // Each chain is split in two, so that one that drifts disagrees with itself.
 type Halves {
@@ -161,15 +161,15 @@ fn Halves.of(chains: [List<F64>]) -> Halves {
   var deviations = List<List<F64>>(), means = List<F64>(), variances = 0.0
   for chain in chains {
     for half in [chain[..length], chain[chain.size - length..]] {
-      moments = Moments.of(half)
-      deviations.push(half.map(value => moments.deviation(value)))
-      means.push(-moments.deviation(chains[0][0]))  // Only the means' differences matter.
-      variances += moments.variance
+      own = MeanAndVariance.of(half)
+      deviations.push(half.map(value => own.deviation(value)))
+      means.push(-own.deviation(chains[0][0]))  // Only the means' differences matter.
+      variances += own.variance
     }
   }
 
   within = variances / F64(means.size)
-  overall = within * F64(length - 1) / F64(length) + Moments.of(means).variance
+  overall = within * F64(length - 1) / F64(length) + MeanAndVariance.of(means).variance
   Halves { deviations, length, within, overall }
 }
 

@@ -21,16 +21,16 @@ import ./windows { window_around }
 
 pub data Tuner {
   search: StepSearch,
-  spreads: List<Spread>,
-  // This takes far more memory than the rest, so it's only there during a window, in a warm-up that
-  // learns correlations.
+  spreads: List<Sums>,  // One for each parameter. Saved chains have them under this name.
+  // The sums for every pair of parameters. They take far more memory than the rest, so they're only
+  // there during a window, in a warm-up that learns correlations.
   moments: Moments? = none,
   arrival: Size = 0,  // The index after the last draw of a descent, or 0 if there hasn't been one.
 } where moments is none or moments?.position_means.size == spreads.size
 
 pub fn Tuner.new(tuning: Tuning) -> Tuner {
-  spreads = List.filled(tuning.scales.size, Spread {})
-  Tuner { search: StepSearch.new(tuning.step_size), spreads }
+  sums = List.filled(tuning.scales.size, Sums {})
+  Tuner { search: StepSearch.new(tuning.step_size), spreads: sums }
 }
 
 // Adjusts the tuning after the draw that has this index, in a warm-up of `length` draws.
@@ -74,7 +74,7 @@ fn may_change_scales(tuning: Tuning, learns_correlations: Bool) -> Bool {
 fn Tuner.start_over(edit self, index: Size, site: Site, edit tuning: Tuning) {
   propose(edit tuning.step_size, descent.next_step(site, tuning))
   @search = StepSearch.new(tuning.step_size)
-  @spreads.fill(Spread {})
+  @spreads.fill(Sums {})
   @moments = none
   @arrival = index + 1
 }
@@ -118,7 +118,7 @@ fn Tuner.end_window(
 
 // The sums over a whole window, with the scales and the step size that its draws were made with.
 type Evidence {
-  sums: List<Spread>,
+  sums: List<Sums>,
   moments: Moments?,
   count: F64,
   scales: List<F64>,
@@ -128,7 +128,7 @@ type Evidence {
 // Leaves empty sums for the next window.
 fn Tuner.take_evidence(edit self, count: F64, scales: [F64]) -> Evidence {
   moments = @moments.take()
-  sums = replace(edit @spreads, List.filled(@spreads.size, Spread {}))
+  sums = replace(edit @spreads, List.filled(@spreads.size, Sums {}))
   Evidence { sums, moments, count, scales, step_size: @search.best() }
 }
 
@@ -188,7 +188,7 @@ fn propose(edit value: F64, estimate: F64) {
 }
 
 // Running sums for one parameter over one window, in units of its current scale.
-pub data Spread {
+pub data Sums {
   mean: F64 = 0,
   squared_deviations: F64 = 0,
   squared_gradients: F64 = 0,
@@ -197,7 +197,7 @@ pub data Spread {
 }
 
 // `count` includes this draw. Welford's update keeps a small variance accurate beside a large mean.
-fn Spread.add(edit self, position: F64, gradient: F64, count: F64) {
+fn Sums.add(edit self, position: F64, gradient: F64, count: F64) {
   deviation = position - @mean
   @mean += deviation / count
   @squared_deviations += deviation * (position - @mean)
@@ -207,7 +207,7 @@ fn Spread.add(edit self, position: F64, gradient: F64, count: F64) {
 // For a normal target, the positions' standard deviation and the inverse of the gradients' are the
 // same. Their geometric mean is good long before the chain has crossed a wide parameter, and needs
 // no prior guess that would depend on the user's units.
-fn Spread.scale(self, count: F64) -> F64 {
+fn Sums.scale(self, count: F64) -> F64 {
   is_flat = @squared_gradients == 0.0
   if is_flat {
     @deviation(count)
@@ -216,13 +216,13 @@ fn Spread.scale(self, count: F64) -> F64 {
   }
 }
 
-fn Spread.deviation(self, count: F64) -> F64 { (@squared_deviations / count).sqrt() }
+fn Sums.deviation(self, count: F64) -> F64 { (@squared_deviations / count).sqrt() }
 
-fn Spread.has_moved(self) -> Bool { @squared_deviations != 0.0 }
+fn Sums.has_moved(self) -> Bool { @squared_deviations != 0.0 }
 
 // Puts the sums in units of a scale that's this many times smaller. The ratio's square may
 // overflow.
-fn Spread.divide_scale(edit self, ratio: F64) {
+fn Sums.divide_scale(edit self, ratio: F64) {
   @mean *= ratio
   @squared_deviations = @squared_deviations * ratio * ratio
   @squared_gradients = @squared_gradients / ratio / ratio
