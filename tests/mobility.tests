@@ -175,6 +175,19 @@ test "the chains that are listed are those that a plain version of the rule give
   }
 }
 
+// A summary scales the values so that the largest is near 1, and these others then round to 0.
+test "values that are tiny beside the largest tie for the rank R-hat, but not for mobility" {
+  var tiny = normals(2).map(chain => chain.map(value => 1e-300 * value.exp()))
+  var zeroed = List.filled(2, List.filled(1000, 0.0))
+  tiny[0][0] = 1e300
+  zeroed[0][0] = 1e300
+
+  report = report_on_values(tiny)
+  expect report.parameters == [nuts.summarize(zeroed)]
+    and report.parameters == [nuts.summarize(tiny)]
+  expect report.unmixed_chains.is_empty() and not report_on_values(zeroed).unmixed_chains.is_empty()
+}
+
 test "the example has no warning with 200 chains" {
   set_time_limit(120s)
   seed = each(2027..=2036)
