@@ -38,7 +38,7 @@ pub fn summarize(chains: [List<F64>]) -> Summary fails BadDraws {
   claim succeeds == can_be_judged(chains)
 
   check_draws(chains)
-  summary_of(chains, order_of(chains))
+  summary_of(chains, order_of(chains), known_ranks: none)
 }
 
 // Also judges each chain against the rest. Sorting takes much of the time, so they share it.
@@ -47,7 +47,8 @@ pub fn examine(chains: [List<F64>]) -> (Summary, Apart?, List<Low>) fails BadDra
 
   check_draws(chains)
   order = order_of(chains)
-  (summary_of(chains, order), apart.find(chains, order), mobility.find_low(ranks_of(chains, order)))
+  ranks = ranks_of(chains, order)
+  (summary_of(chains, order, ranks), apart.find(chains, order), mobility.find_low(ranks))
 }
 
 spec fn can_be_judged(chains: [List<F64>]) -> Bool {
@@ -71,7 +72,8 @@ fn order_of(chains: [List<F64>]) -> List<Int> {
   List.filled_by(values.size, i => i).sorted_by(i => values[i])
 }
 
-fn summary_of(chains: [List<F64>], order: [Int]) -> Summary {
+// `known_ranks` saves ranking the values again, if the caller has done that.
+fn summary_of(chains: [List<F64>], order: [Int], known_ranks: [List<F64>]?) -> Summary {
   // Scaling by a power of two keeps the order, and keeps squares from overflowing or vanishing.
   // It's exact, except for values so much smaller than the largest that they underflow.
   var largest = 0.0
@@ -80,7 +82,15 @@ fn summary_of(chains: [List<F64>], order: [Int]) -> Summary {
   }
 
   (_, exponent) = largest.frexp()
-  scaled = summarize_scaled(chains.map(chain => chain.map(value => value.ldexp(-exponent))), order)
+
+  // The summary is of the scaled values. Any that underflow may tie, and so have other ranks.
+  can_reuse = known_ranks is not none and not may_underflow(chains, exponent)
+  scaled = summarize_scaled(
+    chains.map(chain => chain.map(value => value.ldexp(-exponent))),
+    order,
+    if can_reuse { known_ranks } else { none },
+  )
+
   Summary {
     ..scaled,
     mean: scaled.mean.ldexp(exponent),
@@ -89,7 +99,13 @@ fn summary_of(chains: [List<F64>], order: [Int]) -> Summary {
   }
 }
 
-fn summarize_scaled(chains: [List<F64>], order: [Int]) -> Summary {
+// Whether dividing by 2^exponent leaves some value too small to have all of a float's digits.
+fn may_underflow(chains: [List<F64>], exponent: Int) -> Bool {
+  least_safe = F64.smallest_normal().ldexp(exponent)
+  chains.any(chain => chain.any(value => 0.0 < value.abs() < least_safe))
+}
+
+fn summarize_scaled(chains: [List<F64>], order: [Int], known_ranks: [List<F64>]?) -> Summary {
   pooled = MeanAndVariance.of(chains.join([]))
   halves = Halves.of(chains)
   var summary = Summary {
@@ -107,10 +123,16 @@ fn summarize_scaled(chains: [List<F64>], order: [Int]) -> Summary {
   summary.standard_error = (pooled.variance / summary.effective_sample_size).sqrt()
   summary.r_hat = halves.r_hat()
   summary.folded_r_hat = folded_r_hat(chains)
-  ranks = ranks_of(chains, order)
-  summary.rank_r_hat = max(Halves.of(ranks).r_hat(), folded_r_hat(ranks))
+  summary.rank_r_hat = if known_ranks is some(ranks) {
+    rank_r_hat(ranks)
+  } else {
+    rank_r_hat(ranks_of(chains, order))
+  }
+
   summary
 }
+
+fn rank_r_hat(ranks: [List<F64>]) -> F64 { max(Halves.of(ranks).r_hat(), folded_r_hat(ranks)) }
 
 fn folded_r_hat(chains: [List<F64>]) -> F64 {
   pooled = MeanAndVariance.of(chains.join([]))
