@@ -13,7 +13,7 @@ import json { Json }
 import random { Rng }
 import ./src/bounds { Bounds, is_inside, maps_inside }
 import ./src/correlations as tables
-import ./src/diagnostics
+import ./src/diagnostics { Findings }
 import ./src/dynamics { Particle }
 import ./src/trajectory { Limits }
 import ./src/warm_up { Tuner }

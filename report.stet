@@ -1,4 +1,8 @@
 // Judges the runs of one or more chains together.
+//
+// R-hat averages over the chains, so a few dozen good ones can hide a bad one. That's why a report
+// also judges the chains one by one, and names any that's stuck (here), is apart from the rest
+// (src/apart.stet), or drifts or barely moves (src/mobility.stet).
 part of nuts
 
 pub type Summary = diagnostics.Summary
@@ -76,62 +80,57 @@ pub fn report(runs: [Run]) -> Report fails BadDraws {
     names_sharers(result.shared_streams, runs, leaders_of(streams_of(runs)))
   }
 
+  findings = examine_parameters(runs)
+  Report {
+    chains: runs.size,
+    parameters: findings.map(found => found.summary),
+    divergences: divergences_in(runs),
+    warm_up_divergences: warm_up_divergences_in(runs),
+    depth_limit_hits: runs.sum(run => run.depth_limit_hits()),
+    stuck_chains: stuck_chains_in(runs),
+    shared_streams: shared_streams(runs, leaders_of(streams_of(runs))),
+    apart_chains: findings.filter_map(found => found.apart),
+    unmixed_chains: findings.flat_map(found => found.unmixed),
+  }
+}
+
+// Fails unless every draw after warm-up has the same number.
+fn count_parameters(runs: [Run]) -> Size fails BadDraws {
   first_run = runs.first() else fail BadDraws.no_chains
   first = first_run.draws.first() else fail BadDraws.too_few_draws
   if runs.any(run => run.draws.any(draw => draw.point.size != first.point.size)) {
     fail BadDraws.unequal_parameters
   }
 
-  var parameters = List<Summary>(), apart_chains = List<ApartChain>()
-  var unmixed_chains = List<UnmixedChain>()
-  for index in 0..first.point.size {
-    invariant parameters.size == index
-    invariant index == 0 or every run in runs { run.draws.size >= 4 }
-
-    (summary, apart, unmixed) = diagnostics.examine(runs.map(run => run.values(index)))
-    parameters.push(summary)
-    if apart is some(found) {
-      apart_chains.push(ApartChain { parameter: index, chain: found.chain, share: found.share })
-    }
-
-    for low in unmixed {
-      unmixed_chains.push(UnmixedChain {
-        parameter: index,
-        chain: low.chain,
-        mobility: low.mobility,
-      })
-    }
-  }
-
-  var divergences = List<DivergentDraw>(), warm_up_divergences = List<DivergentDraw>()
-  var stuck_chains = List<Size>()
-  for chain, run in runs {
-    invariant every earlier in 0..chain {
-      if runs[earlier].has_frozen_parameter() { stuck_chains.has(earlier) }
-    }
-
-    if run.is_stuck() { stuck_chains.push(chain) }
-    divergences.append(run.divergences_after_warm_up(chain))
-    add_divergences(edit warm_up_divergences, chain, run.warm_up)
-  }
-
-  depth_limit_hits =
-    runs.sum(run => run.draws.count(draw => draw.hit_depth_limit) + run.skipped.depth_limit_hits)
-  Report {
-    chains: runs.size,
-    parameters,
-    divergences,
-    warm_up_divergences,
-    depth_limit_hits,
-    stuck_chains,
-    shared_streams: shared_streams(runs, leaders_of(streams_of(runs))),
-    apart_chains,
-    unmixed_chains,
-  }
+  first.point.size
 }
 
-// R-hat averages over the chains, so a few dozen good ones hide one that's stuck. `summarize` can't
-// make this test, since a quantity such as a rare event may rightly be constant in one chain.
+fn examine_parameters(runs: [Run]) -> List<Findings> fails BadDraws {
+  var findings = List<Findings>()
+  for index in 0..count_parameters(runs) {
+    invariant index == 0 or every run in runs { run.draws.size >= 4 }
+
+    findings.push(diagnostics.examine(index, runs.map(run => run.values(index))))
+  }
+
+  findings
+}
+
+fn stuck_chains_in(runs: [Run]) -> List<Size> {
+  claim every chain, run in runs {
+    if run.draws.size >= 2 and run.has_frozen_parameter() { result.has(chain) }
+  }
+
+  var stuck = List<Size>()
+  for chain, run in runs {
+    if run.is_stuck() { stuck.push(chain) }
+  }
+
+  stuck
+}
+
+// `summarize` can't make this test, since a quantity such as a rare event may rightly be constant
+// in one chain.
 fn Run.is_stuck(self) -> Bool {
   claim if @draws.size >= 2 and @has_frozen_parameter() { result }
 
@@ -149,6 +148,31 @@ spec fn Run.has_frozen_parameter(self) -> Bool {
   @draws.first() is some(first) and any index, value in first.point {
     every draw in @draws { draw.point.get(index) == value }
   }
+}
+
+fn Run.depth_limit_hits(self) -> Int {
+  @draws.count(draw => draw.hit_depth_limit) + @skipped.depth_limit_hits
+}
+
+fn divergences_in(runs: [Run]) -> List<DivergentDraw> {
+  claim every chain, run in runs {
+    lists_all(result, chain, run.draws) and lists_skipped(result, chain, run.skipped)
+  }
+
+  claim result.size == runs.sum(run => count_divergent(run.draws) + run.skipped.divergences.size)
+
+  var found = List<DivergentDraw>()
+  for chain, run in runs { found.append(run.divergences_after_warm_up(chain)) }
+  found
+}
+
+fn warm_up_divergences_in(runs: [Run]) -> List<DivergentDraw> {
+  claim every chain, run in runs { lists_all(result, chain, run.warm_up) }
+  claim result.size == runs.sum(run => count_divergent(run.warm_up))
+
+  var found = List<DivergentDraw>()
+  for chain, run in runs { add_divergences(edit found, chain, run.warm_up) }
+  found
 }
 
 // The skipped draws' divergences go among the kept ones', where they'd be with no spacing.

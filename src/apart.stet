@@ -1,20 +1,19 @@
-// Judges each chain against all of the others, since R-hat's average lets many good ones hide it.
+// Finds a chain whose values lie apart from those of all the others.
 //
 // Pair each of a chain's values with each value of the other chains. Its *lead* is the number of
 // pairs in which its own is greater, less the number in which it's smaller. Its *share*, which
 // counts a tie as half, is then 1/2 + lead / (2 * pairs). Leads are whole numbers, so rounding
 // can't put a chain past the limit, or break a tie between two.
-
-pub data Apart { chain: Size, share: F64 }
+import ../nuts { ApartChain }
 
 // Finds the chain whose share is farthest from a half, if that's over 0.65 or under 0.35. The
 // chains are of equal length, and `order` sorts their values, once those are joined.
-pub fn find(chains: [List<F64>], order: [Int]) -> Apart? {
+pub fn find(parameter: Size, chains: [List<F64>], order: [Int]) -> ApartChain? {
   length = chains[0].size
   pairs = length * (order.size - length)
   leads = leads_of(chains, order)
   chain = try farthest(leads, pairs)
-  Apart { chain, share: F64(pairs + leads[chain]) / F64(2 * pairs) }
+  ApartChain { parameter, chain, share: F64(pairs + leads[chain]) / F64(2 * pairs) }
 }
 
 // This compares each value with those of its own chain too, but such pairs cancel out.

@@ -1,9 +1,10 @@
 // Split R-hat and effective sample size, as in Gelman and others' Bayesian Data Analysis, third
 // edition, with Geyer's initial monotone sequence to cut off the autocorrelations.
 import math
-import ./apart { Apart }
+import ../nuts { ApartChain, UnmixedChain }
+import ./apart
 import ./autocovariance { mean_autocovariance }
-import ./mobility { Low }
+import ./mobility
 
 // What some chains say about one quantity. If nothing varies within any half of a chain, there's no
 // sign of mixing at all, so the R-hats and the standard error are infinite and the sample size
@@ -41,14 +42,22 @@ pub fn summarize(chains: [List<F64>]) -> Summary fails BadDraws {
   summary_of(chains, order_of(chains), known_ranks: none)
 }
 
-// Also judges each chain against the rest. Sorting takes much of the time, so they share it.
-pub fn examine(chains: [List<F64>]) -> (Summary, Apart?, List<Low>) fails BadDraws {
+// What a report says about one parameter.
+pub data Findings { summary: Summary, apart: ApartChain?, unmixed: List<UnmixedChain> }
+
+// Takes each chain's values of the parameter. Sorting and ranking take much of the time, so the
+// three findings share them.
+pub fn examine(parameter: Size, chains: [List<F64>]) -> Findings fails BadDraws {
   claim succeeds == can_be_judged(chains)
 
   check_draws(chains)
   order = order_of(chains)
   ranks = ranks_of(chains, order)
-  (summary_of(chains, order, ranks), apart.find(chains, order), mobility.find_low(ranks))
+  Findings {
+    summary: summary_of(chains, order, ranks),
+    apart: apart.find(parameter, chains, order),
+    unmixed: mobility.find_low(parameter, ranks),
+  }
 }
 
 spec fn can_be_judged(chains: [List<F64>]) -> Bool {

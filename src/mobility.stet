@@ -1,10 +1,11 @@
-// Judges how well each chain moves, since R-hat's average lets many good chains hide a bad one.
+// Finds the chains that drift or barely move.
 //
 // Cut a chain's ranks into stretches. Its *mobility* is the variance within its own stretches, over
 // the sum of two others: the variance within an average chain's stretches, and that between the
 // means of its own. So it's near 1 for a sound chain, however many others there are. Barely moving
 // takes from the top of that fraction, and drifting adds to the bottom.
 import math
+import ../nuts { UnmixedChain }
 
 const stretches = 10
 
@@ -13,21 +14,17 @@ const min_length = 100
 
 const min_mobility = 0.5
 
-pub data Low { chain: Size, mobility: F64 }
-
 // Finds every chain whose mobility is too low. The chains are of equal length.
-pub fn find_low(ranks: [List<F64>]) -> List<Low> {
+pub fn find_low(parameter: Size, ranks: [List<F64>]) -> List<UnmixedChain> {
   if ranks[0].size < min_length { return [] }
   variances = ranks.map(chain => Variances.of(chain))
   usual = math.sum_of(variances, own => own.within) / F64(ranks.size)
-  low_among(variances.map(own => if own.within == 0.0 {
-    0.0
-  } else {
-    own.within / (usual + own.between)
-  }))
+  mobilities =
+    variances.map(own => if own.within == 0.0 { 0.0 } else { own.within / (usual + own.between) })
+  low_among(parameter, mobilities)
 }
 
-fn low_among(mobilities: [F64]) -> List<Low> {
+fn low_among(parameter: Size, mobilities: [F64]) -> List<UnmixedChain> {
   // The limit is written out again, so that a slip in the constant is caught.
   claim every chain, mobility in mobilities {
     (mobility < 0.5) == any low in result { low.chain == chain and low.mobility == mobility }
@@ -37,9 +34,9 @@ fn low_among(mobilities: [F64]) -> List<Low> {
     low.mobility < 0.5 and mobilities.get(low.chain) == low.mobility
   }
 
-  var found = List<Low>()
+  var found = List<UnmixedChain>()
   for chain, mobility in mobilities {
-    if mobility < min_mobility { found.push(Low { chain, mobility }) }
+    if mobility < min_mobility { found.push(UnmixedChain { parameter, chain, mobility }) }
   }
 
   found

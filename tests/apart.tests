@@ -1,4 +1,4 @@
-// R-hat averages over the chains, so a report also judges each chain against all of the others.
+// A report names a chain whose values lie apart from those of all the others.
 import nuts { ApartChain, Chain, Parameter }
 import random
 import ./by_hand { report_on_points, report_on_values }

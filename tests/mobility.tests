@@ -1,5 +1,4 @@
-// R-hat averages over the chains, so a report also asks of each one whether it drifts or barely
-// moves.
+// A report names each chain that drifts or barely moves.
 import nuts { Chain, Parameter, Report, UnmixedChain }
 import random
 import ./by_hand { report_on_points, report_on_values }
