@@ -7,9 +7,10 @@ part of nuts
 // Two states are linked if taking at most this many numbers from one gives the other.
 const max_gap = 10_000
 
-type Leaders = Map<Stream, Stream>
+// The leader of each starting state.
+type Leaders = Map<RngState, RngState>
 
-fn leaders_of(states: Set<Stream>) -> Leaders {
+fn leaders_of(states: Set<RngState>) -> Leaders {
   claim every state in states { result.has(state) }
 
   // Linked states have one leader. The limit is written out again, so that a slip is caught.
@@ -32,7 +33,7 @@ fn leaders_of(states: Set<Stream>) -> Leaders {
     invariant are_passed_back(leaders, states)
     invariant every state in states { _rest.has(state) or leaders.has(state) }
 
-    var followers = List<Stream>(), state = first
+    var followers = List<RngState>(), state = first
     while not leaders.has(state) and next_linked(state, states, marks) is some(next) {
       invariant state == first or followers.has(first)
       invariant every i, follower in followers {
@@ -47,7 +48,7 @@ fn leaders_of(states: Set<Stream>) -> Leaders {
     leader = copy leaders.get_or_insert(state, state)
     spec before = leaders
     for done, follower in followers {
-      invariant every other: Stream {
+      invariant every other: RngState {
         leaders.get(other)
           == if followers[..done].has(other) { some(leader) } else { before.get(other) }
       }
@@ -69,7 +70,7 @@ fn leaders_of(states: Set<Stream>) -> Leaders {
 }
 
 // The nearest of the states that's further along than this one, if that's within the limit.
-fn next_linked(from: Stream, states: Set<Stream>, marks: BitSet) -> Stream? {
+fn next_linked(from: RngState, states: Set<RngState>, marks: BitSet) -> RngState? {
   proved require every state in states { marks.has(slot_of(state, states.size)) }
 
   claim result == next_of(from, states)
@@ -89,14 +90,14 @@ fn next_linked(from: Stream, states: Set<Stream>, marks: BitSet) -> Stream? {
   none
 }
 
-fn after_one_number(state: Stream) -> Stream {
+fn after_one_number(state: RngState) -> RngState {
   var rng = Rng.from_stand_in(state) else panic("only a state of zeros is refused")
   _ = rng.next()
   rng.stand_in()
 }
 
 // Marks each state's slot. Few slots are marked, which saves looking up nearly every other state.
-fn marks_of(states: Set<Stream>) -> BitSet {
+fn marks_of(states: Set<RngState>) -> BitSet {
   claim every state in states { result.has(slot_of(state, states.size)) }
 
   var marks = BitSet.new()
@@ -106,17 +107,17 @@ fn marks_of(states: Set<Stream>) -> BitSet {
 
 const slots_per_state = 64
 
-fn slot_of(state: Stream, states: Size) -> Size {
+fn slot_of(state: RngState, states: Size) -> Size {
   Int(state.0.mul_high(u64(slots_per_state * states)))
 }
 
 // The state once this many numbers have been taken.
-spec fn ahead(state: Stream, numbers: Int) -> Stream {
+spec fn ahead(state: RngState, numbers: Int) -> RngState {
   if numbers <= 0 { state } else { after_one_number(ahead(state, numbers - 1)) }
 }
 
 // How far ahead the nearest of the states is, if that's within the limit.
-spec fn gap_after(state: Stream, states: Set<Stream>, limit: Int) -> Int? {
+spec fn gap_after(state: RngState, states: Set<RngState>, limit: Int) -> Int? {
   claim if result is some(gap) { 1 <= gap <= limit and states.has(ahead(state, gap)) }
   claim every nearer in 1..(result else limit + 1) { not states.has(ahead(state, nearer)) }
 
@@ -125,12 +126,12 @@ spec fn gap_after(state: Stream, states: Set<Stream>, limit: Int) -> Int? {
   if states.has(ahead(state, limit)) { limit } else { none }
 }
 
-spec fn next_of(state: Stream, states: Set<Stream>) -> Stream? {
+spec fn next_of(state: RngState, states: Set<RngState>) -> RngState? {
   ahead(state, try gap_after(state, states, max_gap))
 }
 
 // Whether each state in the map has the leader of the next one, or is the last and leads itself.
-spec fn are_passed_back(leaders: Leaders, states: Set<Stream>) -> Bool {
+spec fn are_passed_back(leaders: Leaders, states: Set<RngState>) -> Bool {
   every state, leader in leaders {
     if next_of(state, states) is some(next) {
       leaders.get(next) == some(leader)
@@ -140,7 +141,7 @@ spec fn are_passed_back(leaders: Leaders, states: Set<Stream>) -> Bool {
   }
 }
 
-proof fn stays_nearest(state: Stream, states: Set<Stream>, gap: Int, limit: Int) {
+proof fn stays_nearest(state: RngState, states: Set<RngState>, gap: Int, limit: Int) {
   require gap <= limit, gap_after(state, states, gap) is not none
 
   claim gap_after(state, states, limit) == gap_after(state, states, gap)
@@ -148,7 +149,7 @@ proof fn stays_nearest(state: Stream, states: Set<Stream>, gap: Int, limit: Int)
   if gap < limit { stays_nearest(state, states, gap, limit - 1) }
 }
 
-proof fn numbers_add_up(state: Stream, first: Int, second: Int) {
+proof fn numbers_add_up(state: RngState, first: Int, second: Int) {
   require first >= 0, second >= 0
 
   claim ahead(ahead(state, first), second) == ahead(state, first + second)
@@ -157,7 +158,7 @@ proof fn numbers_add_up(state: Stream, first: Int, second: Int) {
 }
 
 // Any states that lie between two linked ones are linked to both.
-proof fn links_share_a_leader(state: Stream, gap: Int, leaders: Leaders, states: Set<Stream>) {
+proof fn links_share_a_leader(state: RngState, gap: Int, leaders: Leaders, states: Set<RngState>) {
   require are_passed_back(leaders, states), leaders.has(state), 0 <= gap <= max_gap
 
   claim if states.has(ahead(state, gap)) { leaders.get(ahead(state, gap)) == leaders.get(state) }

@@ -68,7 +68,8 @@ BadStart is Shown {
   }
 }
 
-// A random stream is known by the state of the generator that its chain was started with.
+// The state of the generator that a chain was started with. A report counts such states as one
+// stream if they're only a few numbers apart.
 pub type Stream = RngState
 
 pub data Draw {

@@ -77,7 +77,7 @@ pub fn report(runs: [Run]) -> Report fails BadDraws {
   // Chains that share a stream are named together, and no others are. `leaders_of` says which
   // starting states count as one stream.
   claim if succeeds {
-    names_sharers(result.shared_streams, runs, leaders_of(streams_of(runs)))
+    names_sharers(result.shared_streams, runs, leaders_of(starting_states(runs)))
   }
 
   findings = examine_parameters(runs)
@@ -88,7 +88,7 @@ pub fn report(runs: [Run]) -> Report fails BadDraws {
     warm_up_divergences: warm_up_divergences_in(runs),
     depth_limit_hits: runs.sum(run => run.depth_limit_hits()),
     stuck_chains: stuck_chains_in(runs),
-    shared_streams: shared_streams(runs, leaders_of(streams_of(runs))),
+    shared_streams: shared_streams(runs, leaders_of(starting_states(runs))),
     apart_chains: findings.filter_map(found => found.apart),
     unmixed_chains: findings.flat_map(found => found.unmixed),
   }

@@ -1,36 +1,39 @@
 // Finds the chains that share a random stream.
+//
+// A draw's `stream` is the *state* that its chain's generator began in. States that are linked
+// count as one stream, which goes by their *leader* (links.stet). A leader's *users* are the chains
+// that have a draw from its stream.
 part of nuts
 
 // Every draw is looked at, since a run can be put together from draws of any origin.
-fn streams_of(runs: [Run]) -> Set<Stream> {
-  claim every stream: Stream {
-    result.has(stream) == any run in runs {
-      any draw in run.draws { draw.stream == some(stream) }
+fn starting_states(runs: [Run]) -> Set<RngState> {
+  claim every state: RngState {
+    result.has(state) == any run in runs {
+      any draw in run.draws { draw.stream == some(state) }
     }
   }
 
-  var streams = Set<Stream>()
+  var states = Set<RngState>()
   for run in runs {
     for i, draw in run.draws {
-      // Nearly every draw has the stream of the one before, which saves looking it up.
+      // Nearly every draw has the state of the one before, which saves looking it up.
       if i > 0 and draw.stream == run.draws[i - 1].stream { continue }
-      if draw.stream is some(stream) { streams.add(stream) }
+      if draw.stream is some(state) { states.add(state) }
     }
   }
 
-  streams
+  states
 }
 
-// From here on, a stream is known by its leader.
 fn shared_streams(runs: [Run], leaders: Leaders) -> List<List<Size>> {
   claim names_sharers(result, runs, leaders)
 
-  var users = Map<Stream, List<Size>>()
+  var users = Map<RngState, List<Size>>()
   for chain, run in runs {
-    invariant every stream, chains in users { are_users(chains, stream, runs[..chain], leaders) }
+    invariant every leader, chains in users { are_users(chains, leader, runs[..chain], leaders) }
     invariant every earlier in 0..chain {
-      every stream: Stream {
-        if has_stream(runs[earlier].draws, stream, leaders) { users.has(stream) }
+      every leader: RngState {
+        if is_user_of(runs[earlier].draws, leader, leaders) { users.has(leader) }
       }
     }
 
@@ -46,26 +49,26 @@ fn shared_streams(runs: [Run], leaders: Leaders) -> List<List<Size>> {
   groups
 }
 
-// Adds a chain to the list for each of its draws' streams, once.
-fn add_user(edit users: Map<Stream, List<Size>>, chain: Size, draws: [Draw], leaders: Leaders) {
-  claim every stream: Stream {
-    is_added(users.get(stream), (old users).get(stream), chain, has_stream(draws, stream, leaders))
+// Adds a chain to the list for each of its draws' leaders, once.
+fn add_user(edit users: Map<RngState, List<Size>>, chain: Size, draws: [Draw], leaders: Leaders) {
+  claim every leader: RngState {
+    is_added(users.get(leader), (old users).get(leader), chain, is_user_of(draws, leader, leaders))
   }
 
   for i, draw in draws {
-    invariant every other: Stream {
+    invariant every other: RngState {
       is_added(
         users.get(other),
         (old users).get(other),
         chain,
-        has_stream(draws[..i], other, leaders),
+        is_user_of(draws[..i], other, leaders),
       )
     }
 
     if i > 0 and draw.stream == draws[i - 1].stream { continue }
     state = draw.stream else continue
-    stream = leaders.get(state) else panic("every state in the report has a leader")
-    edit chains = users.get_or_insert(stream, [])
+    leader = leaders.get(state) else panic("every state in the report has a leader")
+    edit chains = users.get_or_insert(leader, [])
     if chains.last() != chain { chains.push(chain) }
   }
 }
@@ -80,34 +83,34 @@ spec fn is_added(now: List<Size>?, before: List<Size>?, chain: Size, is_user: Bo
     }
 }
 
-spec fn has_stream(draws: [Draw], stream: Stream, leaders: Leaders) -> Bool {
+spec fn is_user_of(draws: [Draw], leader: RngState, leaders: Leaders) -> Bool {
   any draw in draws {
-    draw.stream is some(state) and leaders.get(state) == some(stream)
+    draw.stream is some(state) and leaders.get(state) == some(leader)
   }
 }
 
-// Whether these are just the runs that have the stream, in order.
-spec fn are_users(chains: [Size], stream: Stream, runs: [Run], leaders: Leaders) -> Bool {
+// Whether these are just the leader's users, in order.
+spec fn are_users(chains: [Size], leader: RngState, runs: [Run], leaders: Leaders) -> Bool {
   (every chain in chains {
-    chain < runs.size and has_stream(runs[chain].draws, stream, leaders)
+    chain < runs.size and is_user_of(runs[chain].draws, leader, leaders)
   })
     and (every chain, run in runs {
-      if has_stream(run.draws, stream, leaders) { chains.has(chain) }
+      if is_user_of(run.draws, leader, leaders) { chains.has(chain) }
     })
     and every i in 1..chains.size { chains[i - 1] < chains[i] }
 }
 
-// Whether each group is all the runs that have some stream, and any two that share one are in a
+// Whether each group is all of some leader's users, and any two runs that share a leader are in a
 // group.
 spec fn names_sharers(groups: [List<Size>], runs: [Run], leaders: Leaders) -> Bool {
   (every chains in groups {
-    chains.size > 1 and any stream: Stream { are_users(chains, stream, runs, leaders) }
+    chains.size > 1 and any leader: RngState { are_users(chains, leader, runs, leaders) }
   })
     and every later, run in runs {
       every earlier in 0..later {
-        every stream: Stream {
-          if has_stream(runs[earlier].draws, stream, leaders)
-              and has_stream(run.draws, stream, leaders) {
+        every leader: RngState {
+          if is_user_of(runs[earlier].draws, leader, leaders)
+              and is_user_of(run.draws, leader, leaders) {
             any chains in groups { chains.has(earlier) and chains.has(later) }
           }
         }
