@@ -50,19 +50,20 @@ pub fn check_table_again(chain: Chain) {
 }
 
 // Claims that compare two runs need a density that gives the same answer whenever it's asked about
-// the same point. A run only meets so many points, so a table can stand for any such density.
-pub data Row { point: List<F64>, answer: Answer }
+// the same point. A run only meets so many points, so a *recording* of its calls can stand for any
+// such density.
+pub data Call { point: List<F64>, answer: Answer }
 
-fn look_up(rows: [Row], point: [F64], edit gradient: [F64]) -> F64 {
+fn look_up(recording: [Call], point: [F64], edit gradient: [F64]) -> F64 {
   bits = point.map(value => value.bits())
-  row = rows.first_where(row => row.point.map(value => value.bits()) == bits)
+  call = recording.first_where(call => call.point.map(value => value.bits()) == bits)
     else fail OutOfAnswers {}
-  gradient.copy_from(row.answer.gradient)
-  row.answer.log_density
+  gradient.copy_from(call.answer.gradient)
+  call.answer.log_density
 }
 
-pub fn sample_table(edit chain: Chain, count: Size, spacing: Spacing, rows: [Row]) -> Run {
-  chain.sample((point, edit gradient) => look_up(rows, point, edit gradient), count, spacing)
+pub fn sample_recorded(edit chain: Chain, count: Size, spacing: Spacing, recording: [Call]) -> Run {
+  chain.sample((point, edit gradient) => look_up(recording, point, edit gradient), count, spacing)
 }
 
 // A report on a run that was put together from two parts lists the divergences of both.
@@ -156,19 +157,19 @@ fn resumed_and_unbroken<E>(
   (Outcome { chain: resumed, run }, Outcome { chain: unbroken, run: unbroken_run })
 }
 
-pub fn resume_table(
+pub fn resume_recorded(
   chain: Chain,
   stop: Size,
   more: Size,
   format: Format,
-  rows: [Row],
+  recording: [Call],
 ) -> (Outcome, Outcome) {
   resumed_and_unbroken(
     chain,
     stop,
     more,
     format,
-    (point, edit gradient) => look_up(rows, point, edit gradient),
+    (point, edit gradient) => look_up(recording, point, edit gradient),
   )
 }
 
@@ -201,13 +202,13 @@ fn spaced_resumed_and_unbroken<E>(
   (Outcome { chain: resumed, run }, Outcome { chain: unbroken, run: unbroken_run })
 }
 
-pub fn resume_spaced_table(
+pub fn resume_spaced_recorded(
   chain: Chain,
   stop: Size,
   more: Size,
   spacing: Spacing,
   format: Format,
-  rows: [Row],
+  recording: [Call],
 ) -> (Outcome, Outcome) {
   spaced_resumed_and_unbroken(
     chain,
@@ -215,7 +216,7 @@ pub fn resume_spaced_table(
     more,
     spacing,
     format,
-    (point, edit gradient) => look_up(rows, point, edit gradient),
+    (point, edit gradient) => look_up(recording, point, edit gradient),
   )
 }
 
