@@ -121,45 +121,58 @@ fn Format.reload(self, chain: Chain) -> Chain? {
 
 pub data Outcome { chain: Chain, run: Run }
 
-// Stops a chain after any draw, saves it, reads it back and resumes it, and also runs it unbroken.
+// Where a chain is stopped.
+pub type Stop =
+  | at_any_draw(made: Size)                     // After this many calls of `next`, with no spacing.
+  | at_kept_draw(kept: Size, spacing: Spacing)  // After `sample` has kept this many.
+
+// Stops a chain, saves it, reads it back and resumes it for `more` draws, and also runs it
+// unbroken. The two chains end up the same, so a chain can be stopped again and again. In each
+// claim, the condition on `after` only says that that many calls of `next` return.
 fn resumed_and_unbroken<E>(
   chain: Chain,
-  stop: Size,
+  stop: Stop,
   more: Size,
   format: Format,
   density: fn([F64], edit [F64]) -> F64 fails E,
 ) -> (Outcome, Outcome) fails E {
-  // The runs are the same, and so are the chains, which can therefore be stopped again and again.
-  // The condition only says that those calls of `next` return.
-  claim if succeeds {
+  // With no spacing, it may stop anywhere, even in warm-up, and the whole run is the same.
+  claim if succeeds and stop is :at_any_draw(_) {
     spec run = result.0.run
     if chain.after(run.warm_up.size + run.draws.size, density) is not none {
       identical(result.0, result.1)
     }
   }
 
-  var stopped = chain, run = Run {}
-  for done in 0..stop {
-    invariant run.warm_up.size + run.draws.size == done
-    invariant run.warm_up.size + stopped.warm_up_left() == chain.warm_up_left()
-    invariant if chain.after(done, density) is some(progress) { progress.matches(stopped, run) }
+  // With any spacing, it may stop at a kept draw, and the draws are the same. That the run's record
+  // of skipped ones is the same too is only tested.
+  claim if succeeds and stop is :at_kept_draw(kept, spacing) {
+    if chain.after(chain.warm_up_left() + (kept + more) * spacing, density) is not none {
+      identical(result.0.chain, result.1.chain)
+        and identical(result.0.run.warm_up, result.1.run.warm_up)
+        and identical(result.0.run.draws, result.1.run.draws)
+    }
+  }
 
-    run.add(stopped.next(density))
+  var stopped = chain
+  var run = match stop {
+    :at_any_draw(made) => one_at_a_time(edit stopped, made, density)
+    :at_kept_draw(kept, spacing) => stopped.sample(density, kept, spacing)
   }
 
   var resumed = format.reload(stopped) else panic("every chain reads back")
-  later = resumed.sample(density, more)
-  proof calls_add_up(chain, stop, later.warm_up.size + more, density)
+  later = resumed.sample(density, more, stop.spacing())
+  proof calls_add_up(chain, stop.calls(chain), later.warm_up.size + more * stop.spacing(), density)
   run.append(later)
 
   var unbroken = chain
-  unbroken_run = unbroken.sample(density, run.draws.size)
+  unbroken_run = unbroken.sample(density, run.draws.size, stop.spacing())
   (Outcome { chain: resumed, run }, Outcome { chain: unbroken, run: unbroken_run })
 }
 
 pub fn resume_recorded(
   chain: Chain,
-  stop: Size,
+  stop: Stop,
   more: Size,
   format: Format,
   recording: [Call],
@@ -173,53 +186,42 @@ pub fn resume_recorded(
   )
 }
 
-// Stops a spaced run at a kept draw, saves it, reads it back and resumes it, and also runs it
-// unbroken.
-fn spaced_resumed_and_unbroken<E>(
-  chain: Chain,
-  stop: Size,
-  more: Size,
-  spacing: Spacing,
-  format: Format,
+fn Stop.spacing(self) -> Spacing {
+  if self is :at_kept_draw(_, spacing) { spacing } else { 1 }
+}
+
+// How many calls of `next` take this chain to the stop.
+spec fn Stop.calls(self, chain: Chain) -> Int {
+  match self {
+    :at_any_draw(made) => made
+    :at_kept_draw(kept, spacing) => chain.warm_up_left() + kept * spacing
+  }
+}
+
+fn one_at_a_time<E>(
+  edit chain: Chain,
+  count: Size,
   density: fn([F64], edit [F64]) -> F64 fails E,
-) -> (Outcome, Outcome) fails E {
+) -> Run fails E {
   claim if succeeds {
-    if chain.after(chain.warm_up_left() + (stop + more) * spacing, density) is not none {
-      identical(result.0.chain, result.1.chain)
-        and identical(result.0.run.warm_up, result.1.run.warm_up)
-        and identical(result.0.run.draws, result.1.run.draws)
-    }
+    result.warm_up.size + result.draws.size == count
+      and result.warm_up.size + chain.warm_up_left() == (old chain).warm_up_left()
+      and if (old chain).after(count, density) is some(progress) { progress.matches(chain, result) }
   }
 
-  var stopped = chain
-  var run = stopped.sample(density, stop, spacing)
-  var resumed = format.reload(stopped) else panic("every chain reads back")
-  run.append(resumed.sample(density, more, spacing))
-  proof calls_add_up(chain, chain.warm_up_left() + stop * spacing, more * spacing, density)
+  var run = Run {}
+  for done in 0..count {
+    invariant run.warm_up.size + run.draws.size == done
+    invariant run.warm_up.size + chain.warm_up_left() == (old chain).warm_up_left()
+    invariant if (old chain).after(done, density) is some(progress) { progress.matches(chain, run) }
 
-  var unbroken = chain
-  unbroken_run = unbroken.sample(density, stop + more, spacing)
-  (Outcome { chain: resumed, run }, Outcome { chain: unbroken, run: unbroken_run })
+    run.add(chain.next(density))
+  }
+
+  run
 }
 
-pub fn resume_spaced_recorded(
-  chain: Chain,
-  stop: Size,
-  more: Size,
-  spacing: Spacing,
-  format: Format,
-  recording: [Call],
-) -> (Outcome, Outcome) {
-  spaced_resumed_and_unbroken(
-    chain,
-    stop,
-    more,
-    spacing,
-    format,
-    (point, edit gradient) => look_up(recording, point, edit gradient),
-  )
-}
-
+// Some calls of `next`, and then some more, give what that many calls in a row do.
 proof fn calls_add_up<E>(
   chain: Chain,
   first: Int,

@@ -13,9 +13,10 @@ test "a recording of a density's calls can stand in for it, through a stop" {
   }, 5)
 
   (stop, more) = each((0, 5), (4, 5), (10, 5), (13, 2))
-  (resumed, unbroken) = resume_recorded(chain, stop, more, each(Format.all), recording)
+  (resumed, unbroken) =
+    resume_recorded(chain, :at_any_draw(stop), more, each(Format.all), recording)
   expect resumed == Outcome { chain: recorded, run } and unbroken == resumed
 
-  (spaced, whole) = resume_spaced_recorded(chain, 1, 1, 2, each(Format.all), recording)
+  (spaced, whole) = resume_recorded(chain, :at_kept_draw(1, 2), 1, each(Format.all), recording)
   expect spaced == whole and spaced.run.draws == [run.draws[1], run.draws[3]]
 }
