@@ -36,9 +36,8 @@ None.
 - Split R-hat and the effective sample size are the classic ones, on the values themselves. The folded R-hat is that of the distances from the mean. The rank R-hat is the worse of those two on plain ranks, where Stan turns the ranks into normal scores, so its figures differ a little.
 - Diagnostics need chains of equal length, with at least 4 draws. A chain of odd length loses its middle draw when it's split, though that draw counts toward its share.
 - If nothing varies within any half of any chain, R-hat is infinite and the effective sample size is 0. That size is never more than n × log10(n) for n draws.
-- A chain is stuck if some parameter has one value throughout the first or the last half of its draws. Only a report tests for that. `summarize` doesn't, since a quantity such as a rare event may rightly be constant in one chain.
 - A report compares only the streams of the draws after warm-up. A run that was spliced from several chains has each one's stream, so it may be in several groups, but it doesn't link them. Groups are listed in order of their first chains, and none is listed twice.
-- Warnings of chains that drift or barely move, then of shared streams, and then of chains that are apart, come after all the others. The first are in order of parameter, and then of chain.
+- Each chain or group that a report lists gets a warning of its own. Those of chains that drift or barely move, then of shared streams, and then of chains that are apart, come after all the others. The first are in order of parameter, and then of chain.
 - A negative count is the caller's mistake, as a spacing below 1 is. Either one panics before any draw is made, if it compiles.
 - A run in which a skipped draw diverged has all of its divergences after warm-up listed by index, even if it was spliced from several chains.
 - Whether a chain is stuck, drifts, barely moves, is apart or shares a stream is judged from its kept draws alone.
