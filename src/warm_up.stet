@@ -49,8 +49,8 @@ pub fn Tuner.learn(
   claim tuning.scales.size == old tuning.scales.size and @spreads.size == old @spreads.size
   claim learns_correlations or tuning.keeps_table_of(old tuning)
 
-  trial = @search.learn(target_acceptance - moved.acceptance)
-  propose(edit tuning.step_size, if index + 1 == length { @search.best() } else { trial })
+  next_step = @search.learn(target_acceptance - moved.acceptance)
+  propose(edit tuning.step_size, if index + 1 == length { @search.best() } else { next_step })
 
   if descent.is_under_way(moved, index, @arrival) { @start_over(index, moved.site, edit tuning) }
   if may_change_scales(tuning, learns_correlations) { @review_trials(moved, edit tuning) }
@@ -134,6 +134,8 @@ fn Tuner.take_evidence(edit self, count: F64, scales: [F64]) -> Evidence {
 
 // Returns the least that any scale was multiplied by.
 fn Evidence.learn_scales(self, edit scales: [F64]) -> F64 {
+  claim if are_usable(old scales) { are_usable(scales) }
+
   var least_growth = F64.infinity()
   for i, sums in @sums {
     propose(edit scales[i], @scales[i] * sums.scale(@count))
@@ -145,6 +147,8 @@ fn Evidence.learn_scales(self, edit scales: [F64]) -> F64 {
 
 // Returns about the least that the deviation in any direction was multiplied by.
 fn Evidence.learn_scales_and_table(self, moments: Moments, edit tuning: Tuning) -> F64 {
+  claim if (old tuning).is_usable() { tuning.is_usable() }
+
   estimate = moments.estimate(@count, tuning.correlations) else return 1
   for i, growth in estimate.growths { propose(edit tuning.scales[i], @scales[i] * growth) }
   tuning.correlations = estimate.correlations
@@ -169,6 +173,8 @@ const least_stride = 16.0 * F64.epsilon()
 
 // A parameter that didn't move may have lost every step in rounding, so it needs longer ones.
 fn Evidence.lengthen_lost_steps(self, step_size: F64, edit scales: [F64]) {
+  claim if are_usable(old scales) { are_usable(scales) }
+
   for i, sums in @sums {
     if sums.has_moved() { continue }
     position = sums.mean * @scales[i]
@@ -185,6 +191,10 @@ fn Evidence.lengthen_lost_steps(self, step_size: F64, edit scales: [F64]) {
 // that there is, and the draws themselves report the trouble.
 fn propose(edit value: F64, estimate: F64) {
   if 0.0 < estimate < F64.infinity() { value = estimate }
+}
+
+spec fn are_usable(scales: [F64]) -> Bool {
+  every scale in scales { 0.0 < scale < F64.infinity() }
 }
 
 // Running sums for one parameter over one window, in units of its current scale.
