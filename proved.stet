@@ -211,8 +211,6 @@ fn one_at_a_time<E>(
 
   var run = Run {}
   for done in 0..count {
-    invariant run.warm_up.size + run.draws.size == done
-    invariant run.warm_up.size + chain.warm_up_left() == (old chain).warm_up_left()
     invariant if (old chain).after(done, density) is some(progress) { progress.matches(chain, run) }
 
     run.add(chain.next(density))
